@@ -1,0 +1,20 @@
+# Notes
+
+## Open questions about the spec
+- **Which of the links that only one direction chose are kept?** The spec only gives the bounds. We
+  use the usual rule, known as grow-diag-final-and.
+- **Is the preference for similar positions on by default?** We read "optional" as off, since the
+  order of billing codes means nothing.
+- **Where does a span go if its links are scattered?** To the shortest span that covers them all. If
+  that has a link back to a token outside the marked span, the answer says so.
+
+## Rules that must always hold
+1. A link that both directions chose is always kept.
+2. No link appears that neither direction chose.
+3. A phrase pair has a link inside it, and no link that leads outside it.
+4. A span without links is reported as unplaced. Any other span is carried to a place that holds
+   every token that it's linked to.
+5. A link, a phrase or a carried span never points past the end of its pair.
+6. Two tokens that were never seen together are never linked, and never listed in the lexicon.
+7. The same pairs and options always give the same answers, and every probability is a number from
+   0 to 1.
