@@ -8,3 +8,6 @@ import ./links/alignment
 pub type Link = alignment.Link
 pub type Alignment = alignment.Alignment
 pub type LinkOutOfRange = alignment.LinkOutOfRange
+pub type Span = alignment.Span
+pub type Placement = alignment.Placement
+pub type SpanOutOfRange = alignment.SpanOutOfRange
