@@ -11,3 +11,5 @@ pub type LinkOutOfRange = alignment.LinkOutOfRange
 pub type Span = alignment.Span
 pub type Placement = alignment.Placement
 pub type SpanOutOfRange = alignment.SpanOutOfRange
+pub type PhrasePair = alignment.PhrasePair
+pub type PhraseOptions = alignment.PhraseOptions

@@ -1,0 +1,78 @@
+import ./samples { Position, Sketch, aligned }
+
+fn shown(pairs: [PhrasePair]) -> Text {
+  pairs.map(p => "{p.source.start}..{p.source.end}={p.target.start}..{p.target.end}").join(" ")
+}
+
+test "words that change places form a phrase, but not with half of their neighbors" {
+  // "the red house" and "la maison rouge"
+  expect shown(aligned(3, 3, "0-0 1-2 2-1").phrases())
+    == "0..1=0..1 0..3=0..3 1..2=2..3 1..3=1..3 2..3=1..2"
+}
+
+test "a phrase has an unlinked edge only if that's asked for" {
+  alignment = aligned(2, 2, "1-0")
+  expect shown(alignment.phrases()) == "1..2=0..1"
+  expect shown(alignment.phrases(PhraseOptions { allows_unlinked_edges: true }))
+    == "0..2=0..1 0..2=0..2 1..2=0..1 1..2=0..2"
+}
+
+test "a pair without links has no phrases" {
+  options = PhraseOptions { allows_unlinked_edges: each(false, true) }
+  expect aligned(each(0, 3), each(0, 3), "").phrases(options).is_empty()
+}
+
+// The example in Koehn's Statistical Machine Translation, "michael assumes that he will stay in the
+// house" and "michael geht davon aus , dass er im haus bleibt", for which the book lists 24 pairs.
+test "the textbook's example has 24 phrase pairs" {
+  alignment = aligned(9, 10, "0-0 1-1 1-2 1-3 2-5 3-6 4-9 5-9 6-7 7-7 8-8")
+  expect alignment.phrases(PhraseOptions { max_size: 1 << 56, allows_unlinked_edges: true }).size
+    == 24
+}
+
+test "the phrases are those that trying every two spans finds" (
+  sketch: Sketch,
+  count: Position,
+  max_size: Position,
+) {
+  alignment = Sketch { links: sketch.links.first_items(count + 2) }.alignment()
+  for allows_unlinked_edges in [false, true] {
+    for limit in [Int(max_size), 7] {
+      options = PhraseOptions { max_size: limit, allows_unlinked_edges }
+      expect alignment.phrases(options) == plain_phrases(alignment, options)
+    }
+  }
+}
+
+fn plain_phrases(alignment: Alignment, options: PhraseOptions) -> List<PhrasePair> {
+  var found = List<PhrasePair>()
+  for source in spans_up_to(alignment.source_size, options.max_size) {
+    leaving = alignment.links.filter(link => source.start <= link.source < source.end)
+    for target in spans_up_to(alignment.target_size, options.max_size) {
+      arriving = alignment.links.filter(link => target.start <= link.target < target.end)
+      if leaving.is_empty() or leaving != arriving { continue }
+      has_linked_edges = has_edges(leaving.map(link => link.source), source)
+        and has_edges(leaving.map(link => link.target), target)
+      if has_linked_edges or options.allows_unlinked_edges {
+        found.push(PhrasePair { source, target })
+      }
+    }
+  }
+
+  found
+}
+
+fn has_edges(positions: [Int], span: Span) -> Bool {
+  positions.has(span.start) and positions.has(span.end - 1)
+}
+
+fn spans_up_to(size: Int, max_size: Int) -> List<Span> {
+  var spans = List<Span>()
+  for start in 0..size {
+    for end in start + 1..=size {
+      if end - start <= max_size { spans.push(Span { start, end }) }
+    }
+  }
+
+  spans
+}
