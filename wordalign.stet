@@ -3,7 +3,15 @@
 
 pub module
 
+import parallel
+import ./learning/direction { Direction }
+import ./learning/options as training_options
+import ./learning/side { Side, TokenId, id_of }
+import ./learning/training
 import ./links/alignment
+
+pub type Options = training_options.Options
+pub type UnlinkedChance = training_options.UnlinkedChance
 
 pub type Link = alignment.Link
 pub type Alignment = alignment.Alignment
@@ -13,3 +21,57 @@ pub type Placement = alignment.Placement
 pub type SpanOutOfRange = alignment.SpanOutOfRange
 pub type PhrasePair = alignment.PhrasePair
 pub type PhraseOptions = alignment.PhraseOptions
+
+// Two sequences that say the same thing. Tokens are compared exactly, and either side may be empty.
+pub data Pair { source: List<Text>, target: List<Text> }
+
+// Splits each side at ASCII whitespace. Case and punctuation are left as they are.
+pub fn Pair.of_words(source: Str, target: Str) -> Pair {
+  Pair {
+    source: source.words().map(word => copy word),
+    target: target.words().map(word => copy word),
+  }
+}
+
+// What was learned from some pairs. It doesn't keep the pairs themselves.
+pub type Model {
+  sources: Set<Text>,
+  targets: Set<Text>,
+  // From source tokens to target tokens, and the reverse.
+  forward: Direction,
+  backward: Direction,
+}
+
+// Trains the two directions separately, each on its own core if there are two.
+pub fn train(pairs: [Pair], options: Options = Options {}) -> Model {
+  var source = Side.new(), target = Side.new()
+  for pair in pairs {
+    source.add(pair.source)
+    target.add(pair.target)
+  }
+
+  (forward, backward) = parallel.both_complete(
+    () => training.train(source, target, options),
+    () => training.train(target, source, options),
+  )
+
+  Model { sources: source.vocabulary, targets: target.vocabulary, forward, backward }
+}
+
+// How strongly two tokens correspond. Each number is from 0 to 1.
+pub data Entry {
+  source: Text,
+  target: Text,
+  // The probability of the target given the source, and of the source given the target.
+  forward: F64,
+  backward: F64,
+}
+
+// Returns none if the two tokens were never seen together.
+pub fn Model.entry(self, source: Str, target: Str) -> Entry? {
+  source_id = try id_of(@sources, source)
+  target_id = try id_of(@targets, target)
+  forward = try @forward.chance(source_id, target_id)
+  backward = try @backward.chance(target_id, source_id)
+  Entry { source, target, forward, backward }
+}

@@ -1,0 +1,126 @@
+// Trains one direction by expectation maximization, as in IBM Model 1.
+//
+// The textbook goes pair by pair, and looks up every two tokens in a large table. This goes through
+// the table a row at a time instead, and visits the pairs where that row's token occurs. The row is
+// spread out in a list that's indexed by token, so nothing has to be searched for.
+
+import ./direction { Direction, Row }
+import ./options { Options }
+import ./side { Side, TokenId }
+
+// One appearance of a "from" token. The "to" tokens across from it are those in start..end.
+data Occurrence { start: Size, end: Size }
+
+// Before a "to" token is looked at, the probability that it comes from any one token across from
+// it, and from none.
+data Prior { linked: F64, unlinked: F64 }
+
+// What stays the same in every round.
+type Evidence {
+  // For each token in the "from" vocabulary.
+  occurrences: List<List<Occurrence>>,
+  // For each place in the "to" side's sequences.
+  tokens: [TokenId],
+  priors: List<Prior>,
+  to_vocabulary_size: Size,
+}
+
+pub fn train(from: Side, to: Side, options: Options) -> Direction {
+  require from.bounds.size == to.bounds.size
+
+  evidence = Evidence.gather(from, to, options)
+  var direction = evidence.uniform_start()
+  for _ in 0..options.rounds { evidence.reestimate(edit direction) }
+  direction
+}
+
+fn Evidence.gather(from: Side, to: Side, options: Options) -> Evidence {
+  var occurrences = List.filled(from.vocabulary.size, List<Occurrence>()), priors = List<Prior>()
+  for pair, (from_start, from_end) in from.bounds {
+    (start, end) = to.bounds[pair]
+    for id in from.ids[from_start..from_end] { occurrences[id].push(Occurrence { start, end }) }
+    priors.grow_by(end - start, prior(from_end - from_start, options))
+  }
+
+  Evidence { occurrences, tokens: to.ids, priors, to_vocabulary_size: to.vocabulary.size }
+}
+
+fn prior(from_size: Int, options: Options) -> Prior {
+  if from_size == 0 { return Prior { linked: 0.0, unlinked: 1.0 } }
+  Prior {
+    linked: (1.0 - options.unlinked_chance) / F64(from_size),
+    unlinked: options.unlinked_chance,
+  }
+}
+
+// Gives the same probability to every two tokens that occur together.
+fn Evidence.uniform_start(self) -> Direction {
+  chance = 1.0 / F64(@to_vocabulary_size)
+  var rows = List<Row>(), last_row = List.filled(@to_vocabulary_size, -1)
+  for row, occurrences in @occurrences {
+    var tokens = List<TokenId>()
+    for occurrence in occurrences {
+      for token in @tokens[occurrence.start..occurrence.end] {
+        if replace(edit last_row[token], row) != row { tokens.push(token) }
+      }
+    }
+
+    tokens.sort_by_int(token => Int(token))
+    rows.push(Row { chances: List.filled(tokens.size, chance), tokens })
+  }
+
+  Direction { rows, unlinked: List.filled(@to_vocabulary_size, chance) }
+}
+
+// One round. Each "to" token is shared among the tokens that it may have come from, by how likely
+// each is to have given it. Then each row's shares are scaled to be its new probabilities.
+fn Evidence.reestimate(self, edit direction: Direction) {
+  // A link's share of a token is the link's probability times that token's scale.
+  var scales = @summed_chances(direction.rows)
+  var unlinked_shares = List.filled(@to_vocabulary_size, 0.0)
+  for at, token in @tokens {
+    unlinked = @priors[at].unlinked * direction.unlinked[token]
+    likelihood = @priors[at].linked * scales[at] + unlinked
+    unlinked_shares[token] += unlinked / likelihood
+    scales[at] = @priors[at].linked / likelihood
+  }
+
+  normalize(edit unlinked_shares)
+  direction.unlinked = unlinked_shares
+  @rescale(edit direction.rows, scales)
+}
+
+// For each place on the "to" side, adds up its token's probabilities from the tokens across from
+// it.
+fn Evidence.summed_chances(self, rows: [Row]) -> List<F64> {
+  var sums = List.filled(@tokens.size, 0.0), chances = List.filled(@to_vocabulary_size, 0.0)
+  for id, row in rows {
+    // What's left from other rows is never read, as this row has every token that's visited.
+    for at, token in row.tokens { chances[token] = row.chances[at] }
+    for occurrence in @occurrences[id] {
+      for at in occurrence.start..occurrence.end { sums[at] += chances[@tokens[at]] }
+    }
+  }
+
+  sums
+}
+
+// Replaces each link's probability with its part of all the shares that its row was given.
+fn Evidence.rescale(self, edit rows: [Row], scales: [F64]) {
+  var sums = List.filled(@to_vocabulary_size, 0.0)
+  for id, edit row in rows {
+    for occurrence in @occurrences[id] {
+      for at in occurrence.start..occurrence.end { sums[@tokens[at]] += scales[at] }
+    }
+
+    for at, token in row.tokens { row.chances[at] *= replace(edit sums[token], 0.0) }
+    normalize(edit row.chances)
+  }
+}
+
+// The total is 0 if no token can be unlinked, and then the shares stay 0.
+fn normalize(edit shares: [F64]) {
+  total = shares.sum()
+  if total == 0.0 { return }
+  for edit share in shares { share /= total }
+}

@@ -1,0 +1,59 @@
+// One direction, trained the slow and obvious way. It shares no code with the package.
+
+import wordalign { Options, Pair }
+
+// The probability of a target token given a source token, or given none.
+pub type Table = Map<(Text?, Text), F64>
+
+pub fn swapped(pairs: [Pair]) -> List<Pair> {
+  pairs.map(pair => Pair { source: pair.target, target: pair.source })
+}
+
+pub fn train(pairs: [Pair], options: Options) -> Table {
+  target_count = Set.of(pairs.flat_map(pair => pair.target)).size
+  var table = Table()
+  for pair in pairs {
+    for target in pair.target {
+      for origin in origins(pair) { table[(origin, target)] = 1.0 / F64(target_count) }
+    }
+  }
+
+  for _ in 0..options.rounds {
+    var counts = Table(), totals = Map<Text?, F64>()
+    for pair in pairs {
+      for at, target in pair.target {
+        weights = origin_weights(table, pair, at, options)
+        for i, origin in origins(pair) {
+          counts.get_or_insert((origin, target), 0.0) += weights[i] / weights.sum()
+          totals.get_or_insert(origin, 0.0) += weights[i] / weights.sum()
+        }
+      }
+    }
+
+    for key, count in counts {
+      table[key] = if count == 0.0 { 0.0 } else { count / totals[key.0] }
+    }
+  }
+
+  table
+}
+
+// Where a target token may come from: each source token, and last, none of them.
+fn origins(pair: Pair) -> List<Text?> {
+  var all = List<Text?>()
+  for token in pair.source { all.push(token) }
+  all.push(none)
+  all
+}
+
+// How likely each origin is to have given the target token at a position.
+pub fn origin_weights(table: Table, pair: Pair, at: Int, options: Options) -> List<F64> {
+  unlinked = if pair.source.is_empty() { 1.0 } else { F64(options.unlinked_chance) }
+  priors = pair.source.map(_ => (1.0 - unlinked) / F64(pair.source.size)) + [unlinked]
+  var weights = List<F64>()
+  for i, origin in origins(pair) {
+    weights.push(priors[i] * (table.get((origin, pair.target[at])) else 0.0))
+  }
+
+  weights
+}

@@ -1,0 +1,54 @@
+import wordalign { Model, Options, Pair, train }
+import ./corpora { Sketches, Word, books, is_close, pairs_of }
+import ./textbook
+
+fn forward(model: Model, source: Str, target: Str) -> Text {
+  entry = model.entry(source, target) else return "none"
+  entry.forward.to_fixed(4)
+}
+
+// The figures are from the worked example in Koehn's Statistical Machine Translation.
+test "all links start out equally likely, and each round sharpens them" {
+  (rounds, expected) = each(
+    (0, "0.2500 0.2500 0.2500 0.2500"),
+    (1, "0.5000 0.2500 0.5000 0.5000"),
+    (2, "0.6364 0.1818 0.5714 0.4286"),
+    (3, "0.7479 0.1208 0.6534 0.3466"),
+  )
+
+  model = train(books(), Options { rounds, unlinked_chance: 0.0 })
+  found = [("the", "das"), ("the", "buch"), ("house", "haus"), ("house", "das")]
+  expect found.map(((source, target)) => forward(model, source, target)).join(" ") == expected
+}
+
+test "tokens that were never seen together have no entry" {
+  model = train(books())
+  expect model.entry("house", "buch") is none and model.entry("das", "the") is none
+  expect train([]).entry("the", "das") is none
+}
+
+test "words are split at whitespace, and otherwise left alone" {
+  expect Pair.of_words(" The\thouse. ", "") == Pair { source: ["The", "house."], target: [] }
+}
+
+type Rounds = Int where 0 <= it <= 4
+
+test "both directions agree with the textbook's way of training" (
+  sketches: Sketches,
+  rounds: Rounds,
+) {
+  pairs = pairs_of(sketches)
+  options = Options { rounds, unlinked_chance: each(0.0, 0.3) }
+  model = train(pairs, options)
+  forward_table = textbook.train(pairs, options)
+  backward_table = textbook.train(textbook.swapped(pairs), options)
+  for source in Word.all {
+    for target in Word.all {
+      found = model.entry(source.name, target.name)
+      expect (found is not none) == forward_table.has((source.name, target.name))
+      entry = found else continue
+      expect is_close(entry.forward, forward_table[(entry.source, entry.target)])
+      expect is_close(entry.backward, backward_table[(entry.target, entry.source)])
+    }
+  }
+}
