@@ -12,6 +12,7 @@ import ./links/alignment
 
 pub type Options = training_options.Options
 pub type UnlinkedChance = training_options.UnlinkedChance
+pub type PositionPreference = training_options.PositionPreference
 
 pub type Link = alignment.Link
 pub type Alignment = alignment.Alignment

@@ -1,4 +1,5 @@
-// Trains one direction by expectation maximization, as in IBM Model 1.
+// Trains one direction by expectation maximization, as in IBM Model 1, or with a preference for
+// similar positions, much as in fast_align.
 //
 // The textbook goes pair by pair, and looks up every two tokens in a large table. This goes through
 // the table a row at a time instead, and visits the pairs where that row's token occurs. The row is
@@ -6,21 +7,19 @@
 
 import ./direction { Direction, Row }
 import ./options { Options }
+import ./positions { Place, Prior }
 import ./side { Side, TokenId }
 
 // One appearance of a "from" token. The "to" tokens across from it are those in start..end.
-data Occurrence { start: Size, end: Size }
-
-// Before a "to" token is looked at, the probability that it comes from any one token across from
-// it, and from none.
-data Prior { linked: F64, unlinked: F64 }
+data Occurrence { place: Place, start: Size, end: Size }
 
 // What stays the same in every round.
 type Evidence {
   // For each token in the "from" vocabulary.
   occurrences: List<List<Occurrence>>,
-  // For each place in the "to" side's sequences.
+  // For each token in the "to" side's sequences.
   tokens: [TokenId],
+  places: List<Place>,
   priors: List<Prior>,
   to_vocabulary_size: Size,
 }
@@ -35,22 +34,22 @@ pub fn train(from: Side, to: Side, options: Options) -> Direction {
 }
 
 fn Evidence.gather(from: Side, to: Side, options: Options) -> Evidence {
-  var occurrences = List.filled(from.vocabulary.size, List<Occurrence>()), priors = List<Prior>()
+  var occurrences = List.filled(from.vocabulary.size, List<Occurrence>())
+  var places = List<Place>(), priors = List<Prior>()
   for pair, (from_start, from_end) in from.bounds {
     (start, end) = to.bounds[pair]
-    for id in from.ids[from_start..from_end] { occurrences[id].push(Occurrence { start, end }) }
-    priors.grow_by(end - start, prior(from_end - from_start, options))
+    from_places = positions.places(from_end - from_start, options.position_preference)
+    for at, place in from_places {
+      occurrences[from.ids[from_start + at]].push(Occurrence { place, start, end })
+    }
+
+    for place in positions.places(end - start, options.position_preference) {
+      places.push(place)
+      priors.push(place.prior(from_places, options))
+    }
   }
 
-  Evidence { occurrences, tokens: to.ids, priors, to_vocabulary_size: to.vocabulary.size }
-}
-
-fn prior(from_size: Int, options: Options) -> Prior {
-  if from_size == 0 { return Prior { linked: 0.0, unlinked: 1.0 } }
-  Prior {
-    linked: (1.0 - options.unlinked_chance) / F64(from_size),
-    unlinked: options.unlinked_chance,
-  }
+  Evidence { occurrences, tokens: to.ids, places, priors, to_vocabulary_size: to.vocabulary.size }
 }
 
 // Gives the same probability to every two tokens that occur together.
@@ -75,7 +74,8 @@ fn Evidence.uniform_start(self) -> Direction {
 // One round. Each "to" token is shared among the tokens that it may have come from, by how likely
 // each is to have given it. Then each row's shares are scaled to be its new probabilities.
 fn Evidence.reestimate(self, edit direction: Direction) {
-  // A link's share of a token is the link's probability times that token's scale.
+  // A link's share of a token is the link's probability, times its weight, times that token's
+  // scale.
   var scales = @summed_chances(direction.rows)
   var unlinked_shares = List.filled(@to_vocabulary_size, 0.0)
   for at, token in @tokens {
@@ -90,15 +90,17 @@ fn Evidence.reestimate(self, edit direction: Direction) {
   @rescale(edit direction.rows, scales)
 }
 
-// For each place on the "to" side, adds up its token's probabilities from the tokens across from
-// it.
+// For each token in the "to" side's sequences, adds up its weighted probabilities from the tokens
+// across from it.
 fn Evidence.summed_chances(self, rows: [Row]) -> List<F64> {
   var sums = List.filled(@tokens.size, 0.0), chances = List.filled(@to_vocabulary_size, 0.0)
   for id, row in rows {
     // What's left from other rows is never read, as this row has every token that's visited.
     for at, token in row.tokens { chances[token] = row.chances[at] }
     for occurrence in @occurrences[id] {
-      for at in occurrence.start..occurrence.end { sums[at] += chances[@tokens[at]] }
+      for at in occurrence.start..occurrence.end {
+        sums[at] += chances[@tokens[at]] * occurrence.place.weight(@places[at])
+      }
     }
   }
 
@@ -110,7 +112,9 @@ fn Evidence.rescale(self, edit rows: [Row], scales: [F64]) {
   var sums = List.filled(@to_vocabulary_size, 0.0)
   for id, edit row in rows {
     for occurrence in @occurrences[id] {
-      for at in occurrence.start..occurrence.end { sums[@tokens[at]] += scales[at] }
+      for at in occurrence.start..occurrence.end {
+        sums[@tokens[at]] += scales[at] * occurrence.place.weight(@places[at])
+      }
     }
 
     for at, token in row.tokens { row.chances[at] *= replace(edit sums[token], 0.0) }

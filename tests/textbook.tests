@@ -46,10 +46,18 @@ fn origins(pair: Pair) -> List<Text?> {
   all
 }
 
+fn distance(pair: Pair, source: Int, target: Int) -> F64 {
+  ((F64(source) + 0.5) / F64(pair.source.size) - (F64(target) + 0.5) / F64(pair.target.size)).abs()
+}
+
 // How likely each origin is to have given the target token at a position.
 pub fn origin_weights(table: Table, pair: Pair, at: Int, options: Options) -> List<F64> {
   unlinked = if pair.source.is_empty() { 1.0 } else { F64(options.unlinked_chance) }
-  priors = pair.source.map(_ => (1.0 - unlinked) / F64(pair.source.size)) + [unlinked]
+  nearness = List.filled_by(
+    pair.source.size,
+    i => (-options.position_preference * distance(pair, i, at)).exp(),
+  )
+  priors = nearness.map(near => (1.0 - unlinked) * near / nearness.sum()) + [unlinked]
   var weights = List<F64>()
   for i, origin in origins(pair) {
     weights.push(priors[i] * (table.get((origin, pair.target[at])) else 0.0))

@@ -1,4 +1,4 @@
-import wordalign { Model, Options, Pair, train }
+import wordalign { Model, Options, Pair, PositionPreference, UnlinkedChance, train }
 import ./corpora { Sketches, Word, books, is_close, pairs_of }
 import ./textbook
 
@@ -31,6 +31,36 @@ test "words are split at whitespace, and otherwise left alone" {
   expect Pair.of_words(" The\thouse. ", "") == Pair { source: ["The", "house."], target: [] }
 }
 
+test "only a preference for similar positions can part words that always come together" {
+  pairs = [Pair.of_words("buenos dias", "good morning")]
+  ignoring = train(pairs)
+  expect forward(ignoring, "buenos", "good") == "0.5000"
+  expect forward(ignoring, "buenos", "morning") == "0.5000"
+
+  preferring = train(pairs, Options { position_preference: 4.0 })
+  expect preferring.entry("buenos", "good") is some(entry) and entry.forward > 0.99
+}
+
+test "extreme options still give probabilities" (sketches: Sketches) {
+  options = Options {
+    rounds: 300,
+    unlinked_chance: each(0.0, 5e-324, 0.9999999999999999),
+    position_preference: each(0.0, 100.0),
+  }
+
+  model = train(pairs_of(sketches), options)
+  for source in Word.all {
+    entries = Word.all.filter_map(target => model.entry(source.name, target.name))
+    expect entries.all(entry => 0.0 <= entry.forward <= 1.0 and 0.0 <= entry.backward <= 1.0)
+    expect entries.is_empty() or is_close(entries.sum(entry => entry.forward), 1.0)
+  }
+}
+
+test "an option that's out of range or not a number is refused" {
+  expect UnlinkedChance.of(each(-0.1, 1.0, 0.0 / 0.0)) is none
+  expect PositionPreference.of(each(-1.0, 100.5, 0.0 / 0.0)) is none
+}
+
 type Rounds = Int where 0 <= it <= 4
 
 test "both directions agree with the textbook's way of training" (
@@ -38,7 +68,7 @@ test "both directions agree with the textbook's way of training" (
   rounds: Rounds,
 ) {
   pairs = pairs_of(sketches)
-  options = Options { rounds, unlinked_chance: each(0.0, 0.3) }
+  options = Options { rounds, unlinked_chance: each(0.0, 0.3), position_preference: each(0.0, 4.0) }
   model = train(pairs, options)
   forward_table = textbook.train(pairs, options)
   backward_table = textbook.train(textbook.swapped(pairs), options)
