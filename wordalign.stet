@@ -41,6 +41,7 @@ pub type Model {
   // From source tokens to target tokens, and the reverse.
   forward: Direction,
   backward: Direction,
+  options: Options,
 }
 
 // Trains the two directions separately, each on its own core if there are two.
@@ -56,7 +57,7 @@ pub fn train(pairs: [Pair], options: Options = Options {}) -> Model {
     () => training.train(target, source, options),
   )
 
-  Model { sources: source.vocabulary, targets: target.vocabulary, forward, backward }
+  Model { sources: source.vocabulary, targets: target.vocabulary, forward, backward, options }
 }
 
 // How strongly two tokens correspond. Each number is from 0 to 1.
@@ -75,4 +76,63 @@ pub fn Model.entry(self, source: Str, target: Str) -> Entry? {
   forward = try @forward.chance(source_id, target_id)
   backward = try @backward.chance(target_id, source_id)
   Entry { source, target, forward, backward }
+}
+
+// The links that each direction chose. In both, a link's source is a position in the pair's source.
+pub data Choices {
+  // Each target token chose at most one source token.
+  forward: Alignment,
+  // Each source token chose at most one target token.
+  backward: Alignment,
+}
+
+// Returns the two directions' links, before they're combined.
+pub fn Model.choices(self, pair: Pair) -> Choices {
+  claim result.forward.source_size == pair.source.size
+    and result.forward.target_size == pair.target.size
+  claim result.backward.source_size == pair.source.size
+    and result.backward.target_size == pair.target.size
+
+  source = pair.source.map(token => id_of(@sources, token))
+  target = pair.target.map(token => id_of(@targets, token))
+  Choices {
+    forward: chosen_links(@forward, source, target, @options),
+    backward: chosen_links(@backward, target, source, @options).flipped(),
+  }
+}
+
+fn chosen_links(
+  direction: Direction,
+  from: [TokenId?],
+  to: [TokenId?],
+  options: Options,
+) -> Alignment {
+  var links = List<Link>()
+  for target, choice in direction.choose(from, to, options) {
+    if choice is some(source) { links.push(Link { source, target }) }
+  }
+
+  Alignment.new(from.size, to.size, links) catch _ { panic("a direction chooses within its pair") }
+}
+
+// Links the tokens of a pair, which needn't be one that the model was trained on.
+pub fn Model.align(self, pair: Pair) -> Alignment {
+  spec chosen = @choices(pair)
+
+  claim result.source_size == pair.source.size and result.target_size == pair.target.size
+  claim every link in chosen.forward.links {
+    if chosen.backward.links.has(link) { result.links.has(link) }
+  }
+
+  claim every link in result.links {
+    chosen.forward.links.has(link) or chosen.backward.links.has(link)
+  }
+
+  choices = @choices(pair)
+  Alignment.grow(choices.forward, choices.backward)
+}
+
+// Aligns each pair, on all of the cores.
+pub fn Model.align_all(self, pairs: [Pair]) -> List<Alignment> {
+  parallel.map(pairs, pair => @align(pair))
 }

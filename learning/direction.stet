@@ -1,6 +1,8 @@
 // What's learned in one direction. Each token on the "to" side is taken to come from one token on
 // the "from" side, or from none.
 
+import ./options { Options }
+import ./positions
 import ./side { TokenId }
 
 // The tokens that were seen across from one token, in ascending order, and the probability that it
@@ -19,4 +21,39 @@ pub fn Direction.chance(self, from: TokenId, to: TokenId) -> F64? {
   row = @rows[from]
   at = row.tokens.partition_point(token => token < to)
   if row.tokens.get(at) == to { row.chances[at] } else { none }
+}
+
+// Returns, for each "to" token of a pair, the position of the "from" token that it most likely came
+// from, or none if it's more likely to be unlinked. A token that wasn't seen in training is given
+// as none, and is never linked.
+pub fn Direction.choose(self, from: [TokenId?], to: [TokenId?], options: Options) -> List<Int?> {
+  from_places = positions.places(from.size, options.position_preference)
+  to_places = positions.places(to.size, options.position_preference)
+  List.filled_by(to.size, to_at => {
+    to_id = try to[to_at]
+    prior = to_places[to_at].prior(from_places, options)
+    var best: Candidate? = none
+    for at, from_id in from {
+      chance = @chance(from_id else continue, to_id) else continue
+      candidate = Candidate {
+        at,
+        likelihood: prior.linked * to_places[to_at].weight(from_places[at]) * chance,
+        gap: positions.gap(at, from.size, to_at, to.size),
+      }
+
+      if best is some(rival) and not candidate.beats(rival) { continue }
+      best = candidate
+    }
+
+    winner = try best
+    if winner.likelihood > prior.unlinked * @unlinked[to_id] { winner.at } else { none }
+  })
+}
+
+data Candidate { at: Int, likelihood: F64, gap: Int }
+
+// Without the second test, every copy of a repeated word would choose the first copy of its
+// translation, unless there was a preference for similar positions.
+fn Candidate.beats(self, rival: Candidate) -> Bool {
+  @likelihood > rival.likelihood or (@likelihood == rival.likelihood and @gap < rival.gap)
 }

@@ -26,3 +26,8 @@ pub fn Place.prior(self, across: [Place], options: Options) -> Prior {
   total = across.sum(other => @weight(other))
   Prior { linked: (1.0 - options.unlinked_chance) / total, unlinked: options.unlinked_chance }
 }
+
+// The distance between two places, times twice the two sizes, which makes it a whole number.
+pub fn gap(at: Int, size: Size, other_at: Int, other_size: Size) -> Int {
+  ((2 * at + 1) * other_size - (2 * other_at + 1) * size).abs()
+}

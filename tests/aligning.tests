@@ -1,0 +1,97 @@
+import wordalign { Alignment, Options, Pair, train }
+import ./corpora { Sentence, Sketches, books, is_close, pair_of, pairs_of }
+import ./textbook
+
+fn linked(source: Str, target: Str) -> Text {
+  "{train(books()).align(Pair.of_words(source, target))}"
+}
+
+test linked {
+  "the house", "das haus"                   => "0-0 1-1"
+  "a house", "haus ein"                     => "0-1 1-0"
+  // Tokens that are new, or were never seen together, stay unlinked.
+  "the old house", "das alte haus"          => "0-0 2-2"
+  "house", "buch"                           => ""
+  "the house", ""                           => ""
+  "", "das haus"                            => ""
+  // Each copy of a repeated word takes the nearest copy of its translation.
+  "the house the book", "das haus das buch" => "0-0 1-1 2-2 3-3"
+}
+
+test "a model that was trained on nothing links nothing" {
+  expect train([]).align(Pair.of_words("the house", "das haus")).links.is_empty()
+}
+
+test "several words can share one code, and a filler word gets none if fillers are expected" {
+  pairs = [
+    Pair.of_words("routine blood panel", "B10"),
+    Pair.of_words("routine xray", "X20"),
+    Pair.of_words("routine", ""),
+    Pair.of_words("xray routine", "X20"),
+    Pair.of_words("blood panel xray", "X20 B10"),
+  ]
+
+  // A third of these words are fillers, which is far more than the default allows for.
+  expect train(pairs).align_all(pairs).map(alignment => "{alignment}")
+    == ["0-0 1-0 2-0", "0-0 1-0", "", "0-0 1-0", "0-1 1-1 2-0"]
+  expect train(pairs, Options { unlinked_chance: 0.4 })
+      .align_all(pairs)
+      .map(alignment => "{alignment}")
+    == ["1-0 2-0", "1-0", "", "0-0", "0-1 1-1 2-0"]
+}
+
+test "each direction chooses what the textbook finds most likely" (
+  sketches: Sketches,
+  source: Sentence,
+  target: Sentence,
+) {
+  pairs = pairs_of(sketches)
+  options = Options { unlinked_chance: each(0.0, 0.3), position_preference: each(0.0, 4.0) }
+  model = train(pairs, options)
+  forward_table = textbook.train(pairs, options)
+  backward_table = textbook.train(textbook.swapped(pairs), options)
+  for pair in pairs + [pair_of(source, target)] {
+    choices = model.choices(pair)
+    expect is_most_likely(choices.forward, forward_table, pair, options)
+    expect is_most_likely(
+      choices.backward.flipped(),
+      backward_table,
+      textbook.swapped([pair])[0],
+      options,
+    )
+  }
+}
+
+// Rounding may settle a tie either way, so this compares likelihoods and not positions.
+fn is_most_likely(chosen: Alignment, table: textbook.Table, pair: Pair, options: Options) -> Bool {
+  for at in 0..pair.target.size {
+    weights = textbook.origin_weights(table, pair, at, options)
+    links = chosen.links.filter(link => link.target == at)
+    origin = links.first()?.source else pair.source.size
+    if links.size > 1 or not is_close(weights[origin], weights.max() else 0.0) { return false }
+  }
+
+  true
+}
+
+test "only tokens that were seen together are linked" (
+  sketches: Sketches,
+  source: Sentence,
+  target: Sentence,
+) {
+  pairs = pairs_of(sketches)
+  pair = pair_of(source, target)
+  model = train(pairs, Options { rounds: each(0, 5), unlinked_chance: each(0.0, 0.08) })
+  for link in model.align(pair).links {
+    expect pairs.any(
+      seen => seen.source.has(pair.source[link.source])
+        and seen.target.has(pair.target[link.target])
+    )
+  }
+}
+
+test "training again gives the same links, one at a time or all at once" (sketches: Sketches) {
+  pairs = pairs_of(sketches)
+  model = train(pairs)
+  expect train(pairs).align_all(pairs) == pairs.map(pair => model.align(pair))
+}
