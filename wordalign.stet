@@ -3,6 +3,8 @@
 
 pub module
 
+part lexicon
+
 import parallel
 import ./learning/direction { Direction }
 import ./learning/options as training_options
@@ -58,24 +60,6 @@ pub fn train(pairs: [Pair], options: Options = Options {}) -> Model {
   )
 
   Model { sources: source.vocabulary, targets: target.vocabulary, forward, backward, options }
-}
-
-// How strongly two tokens correspond. Each number is from 0 to 1.
-pub data Entry {
-  source: Text,
-  target: Text,
-  // The probability of the target given the source, and of the source given the target.
-  forward: F64,
-  backward: F64,
-}
-
-// Returns none if the two tokens were never seen together.
-pub fn Model.entry(self, source: Str, target: Str) -> Entry? {
-  source_id = try id_of(@sources, source)
-  target_id = try id_of(@targets, target)
-  forward = try @forward.chance(source_id, target_id)
-  backward = try @backward.chance(target_id, source_id)
-  Entry { source, target, forward, backward }
 }
 
 // The links that each direction chose. In both, a link's source is a position in the pair's source.

@@ -1,0 +1,59 @@
+// Which tokens correspond, and how strongly.
+
+part of wordalign
+
+pub type Score = F64 where 0.0 <= it <= 1.0
+
+// Two tokens that were seen together. Each number is from 0 to 1.
+pub data Entry {
+  source: Text,
+  target: Text,
+  // The probability of the target given the source, and of the source given the target.
+  forward: F64,
+  backward: F64,
+  // The geometric mean of the two, so it's high only if both directions agree.
+  score: F64,
+}
+
+// Returns none if the two tokens were never seen together.
+pub fn Model.entry(self, source: Str, target: Str) -> Entry? {
+  @entry_by_ids(try id_of(@sources, source), try id_of(@targets, target), 0.0)
+}
+
+// Returns every entry with at least the given score. The best come first, and ties are sorted by
+// their source and then their target.
+pub fn Model.lexicon(self, min_score: Score = 0.0) -> List<Entry> {
+  var entries = List<Entry>()
+  for source in 0..@sources.size { entries.append(@entries_of(u32(source), min_score)) }
+  ranked(entries)
+}
+
+// Returns the part of the lexicon that's about one source token. It's empty for an unknown one.
+pub fn Model.translations(self, source: Str, min_score: Score = 0.0) -> List<Entry> {
+  id = id_of(@sources, source) else return []
+  ranked(@entries_of(id, min_score))
+}
+
+fn Model.entries_of(self, source: TokenId, min_score: Score) -> List<Entry> {
+  @forward.rows[source].tokens.filter_map(target => @entry_by_ids(source, target, min_score))
+}
+
+// Most entries score too low to be wanted, so their tokens aren't copied until that's been tested.
+fn Model.entry_by_ids(self, source: TokenId, target: TokenId, min_score: Score) -> Entry? {
+  forward = try @forward.chance(source, target)
+  backward = @backward.chance(target, source) else panic("both directions saw the same pairs")
+  score = (forward * backward).sqrt()
+  if score < min_score { return none }
+  Entry {
+    source: @sources.key_at(source),
+    target: @targets.key_at(target),
+    forward,
+    backward,
+    score,
+  }
+}
+
+fn ranked(take entries: List<Entry>) -> List<Entry> {
+  entries.sort_by(entry => (-entry.score, entry.source[..], entry.target[..]))
+  entries
+}
