@@ -3,7 +3,7 @@
 
 pub module
 
-part lexicon
+part lexicon, phrase_table
 
 import parallel
 import ./learning/direction { Direction }
