@@ -11,7 +11,8 @@ pub data Entry {
   // The probability of the target given the source, and of the source given the target.
   forward: F64,
   backward: F64,
-  // The geometric mean of the two, so it's high only if both directions agree.
+  // The geometric mean of the two, each discounted if its token is rare. So it's high only if both
+  // directions agree, and one stray pair can't score above 0.5.
   score: F64,
 }
 
@@ -42,7 +43,9 @@ fn Model.entries_of(self, source: TokenId, min_score: Score) -> List<Entry> {
 fn Model.entry_by_ids(self, source: TokenId, target: TokenId, min_score: Score) -> Entry? {
   forward = try @forward.chance(source, target)
   backward = @backward.chance(target, source) else panic("both directions saw the same pairs")
-  score = (forward * backward).sqrt()
+  trusted_forward = forward * trust(@sources.value_at(source))
+  trusted_backward = backward * trust(@targets.value_at(target))
+  score = (trusted_forward * trusted_backward).sqrt()
   if score < min_score { return none }
   Entry {
     source: @sources.key_at(source),
@@ -52,6 +55,10 @@ fn Model.entry_by_ids(self, source: TokenId, target: TokenId, min_score: Score) 
     score,
   }
 }
+
+// Discounts a token's probabilities as if it had been seen once more, with some other translation.
+// Otherwise the top of a real lexicon is all words that were seen once, in a pair of their own.
+fn trust(times_seen: Int) -> F64 { F64(times_seen) / F64(times_seen + 1) }
 
 fn ranked(take entries: List<Entry>) -> List<Entry> {
   entries.sort_by(entry => (-entry.score, entry.source[..], entry.target[..]))

@@ -8,7 +8,7 @@ part lexicon, phrase_table
 import parallel
 import ./learning/direction { Direction }
 import ./learning/options as training_options
-import ./learning/side { Side, TokenId, id_of }
+import ./learning/side { Side, TokenId, Vocabulary, id_of }
 import ./learning/training
 import ./links/alignment
 
@@ -38,8 +38,8 @@ pub fn Pair.of_words(source: Str, target: Str) -> Pair {
 
 // What was learned from some pairs. It doesn't keep the pairs themselves.
 pub type Model {
-  sources: Set<Text>,
-  targets: Set<Text>,
+  sources: Vocabulary,
+  targets: Vocabulary,
   // From source tokens to target tokens, and the reverse.
   forward: Direction,
   backward: Direction,

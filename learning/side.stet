@@ -3,9 +3,11 @@
 // A token's position in its side's vocabulary.
 pub type TokenId = u32
 
+// The distinct tokens, in the order that they first appeared, and how many times each did.
+pub type Vocabulary = Map<Text, Int>
+
 pub type Side {
-  // The distinct tokens, in the order that they first appeared.
-  pub readonly vocabulary: Set<Text> = Set(),
+  pub readonly vocabulary: Vocabulary = Map(),
   // All of the sequences, end to end.
   pub readonly ids: List<TokenId> = [],
   // Where each sequence starts and ends in ids.
@@ -17,8 +19,8 @@ pub fn Side.new() -> Side { Side {} }
 pub fn Side.add(edit self, sequence: [Text]) {
   start = @ids.size
   for token in sequence {
-    id = @vocabulary.position(token) else @vocabulary.size
-    if id == @vocabulary.size { @vocabulary.add(token) }
+    id = @vocabulary.position_or_insert(token, 0)
+    @vocabulary.value_at(id) += 1
     @ids.push(u32(id))
   }
 
@@ -26,4 +28,4 @@ pub fn Side.add(edit self, sequence: [Text]) {
 }
 
 // Returns none for a token that isn't in the vocabulary.
-pub fn id_of(vocabulary: Set<Text>, token: Str) -> TokenId? { u32(try vocabulary.position(token)) }
+pub fn id_of(vocabulary: Vocabulary, token: Str) -> TokenId? { u32(try vocabulary.position(token)) }

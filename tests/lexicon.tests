@@ -7,10 +7,16 @@ fn shown(entries: [Entry]) -> Text {
 
 test "the right translations come first" {
   model = train(books())
-  expect Set.of(model.lexicon(min_score: 0.5).map(entry => shown([entry])))
+  expect Set.of(model.lexicon(min_score: 0.3).map(entry => shown([entry])))
     == Set<Text>.of(["the=das", "book=buch", "house=haus", "a=ein"])
   expect shown(model.translations("the")) == "the=das the=haus the=buch"
-  expect shown(model.translations("the", min_score: 0.5)) == "the=das"
+  expect shown(model.translations("the", min_score: 0.3)) == "the=das"
+}
+
+test "one stray pair ranks below a translation that's usual but not certain" {
+  pairs = [Pair.of_words("typo", "Z99"), Pair.of_words("xray", "X21")]
+    + List.filled(8, Pair.of_words("xray", "X20"))
+  expect shown(train(pairs).lexicon()) == "xray=X20 typo=Z99 xray=X21"
 }
 
 test "an unknown token has no translations, and an empty model no lexicon" {
@@ -20,7 +26,7 @@ test "an unknown token has no translations, and an empty model no lexicon" {
 
 test "ties are sorted by their tokens, and a score that equals the minimum is kept" {
   expect shown(train([Pair.of_words("b a", "y x")]).lexicon()) == "a=x a=y b=x b=y"
-  expect shown(train([Pair.of_words("a", "x")]).lexicon(min_score: 1.0)) == "a=x"
+  expect shown(train([Pair.of_words("a", "x")]).lexicon(min_score: 0.5)) == "a=x"
 }
 
 test "the lexicon ranks all of the tokens that were seen together, once each" (sketches: Sketches) {
@@ -28,7 +34,13 @@ test "the lexicon ranks all of the tokens that were seen together, once each" (s
   model = train(pairs, Options { position_preference: each(0.0, 4.0) })
   lexicon = model.lexicon()
   expect lexicon.is_sorted_by(entry => -entry.score)
-  expect lexicon.all(entry => is_close(entry.score * entry.score, entry.forward * entry.backward))
+  for entry in lexicon {
+    sources = F64(pairs.flat_map(pair => pair.source).count(token => token == entry.source))
+    targets = F64(pairs.flat_map(pair => pair.target).count(token => token == entry.target))
+    discount = sources / (sources + 1.0) * targets / (targets + 1.0)
+    expect is_close(entry.score * entry.score, entry.forward * entry.backward * discount)
+  }
+
   expect model.lexicon(min_score: 0.3) == lexicon.filter(entry => entry.score >= 0.3)
   for source in Word.all {
     translations = model.translations(source.name)
