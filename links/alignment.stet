@@ -54,7 +54,7 @@ pub fn Alignment.new(source_size: Size, target_size: Size, links: [Link]) -> Ali
 
 // The same as `new`, for links that the package has made itself.
 fn Alignment.of_fitting(source_size: Size, target_size: Size, take links: List<Link>) -> Alignment {
-  require links.all(link => link.fits(source_size, target_size))
+  proved require every link in links { link.fits(source_size, target_size) }
 
   claim result.source_size == source_size and result.target_size == target_size
   claim every link: Link { result.links.has(link) == (old links).has(link) }

@@ -66,6 +66,7 @@ pub fn Alignment.grow(forward: Alignment, backward: Alignment) -> Alignment {
 // Keeps the candidates that are next to a kept link and reach an unlinked token, nearest first.
 // A token never loses a link, so a candidate that's turned down needn't be tried again.
 fn Growth.spread(edit self, take candidates: Set<Link>) {
+  claim terminates
   claim every link in old @links { @links.has(link) }
   claim every link in @links { (old @links).has(link) or (old candidates).has(link) }
 
