@@ -56,6 +56,7 @@ fn Alignment.cover(self, source: Span) -> Span? {
       if lies_in(done.source, source) { first <= done.target <= last }
     }
 
+    // Once a link has been found, each end of the span is at one.
     invariant last < 0
       or any done in @links { lies_in(done.source, source) and done.target == first }
     invariant last < 0

@@ -18,6 +18,12 @@ test linked {
   "the house the book", "das haus das buch" => "0-0 1-1 2-2 3-3"
 }
 
+test "a tie goes to the earlier of two equally near tokens, or to staying unlinked" {
+  pairs = [Pair.of_words("a", "x")]
+  expect "{train(pairs).choices(Pair.of_words("a a", "x")).forward}" == "0-0"
+  expect train(pairs, Options { unlinked_chance: 0.5 }).align(pairs[0]).links.is_empty()
+}
+
 test "a model that was trained on nothing links nothing" {
   expect train([]).align(Pair.of_words("the house", "das haus")).links.is_empty()
 }
