@@ -7,6 +7,7 @@
   order of billing codes means nothing.
 - **Where does a span go if its links are scattered?** To the shortest span that covers them all. If
   that has a link back to a token outside the marked span, the answer says so.
+- **Should a model be saved?** The spec doesn't ask for it, so there's no format for one.
 
 ## Rules that must always hold
 1. A link that both directions chose is always kept.
@@ -18,3 +19,15 @@
 6. Two tokens that were never seen together are never linked, and never listed in the lexicon.
 7. The same pairs and options always give the same answers, and every probability is a number from
    0 to 1.
+
+## Other rules
+- A link that only one direction chose is kept if it's next to a kept link, diagonals included, and
+  one of its tokens is still unlinked. At the end, a distant one is kept if both of its tokens are
+  unlinked, and the forward direction's go first.
+- If a token has two equally likely partners, it chooses the one at the more similar position, and
+  then the earlier one. If it's just as likely to be unlinked, it stays unlinked. With a position
+  preference, rounding may settle a tie either way, though always the same way.
+- A pair with an empty side is accepted, and teaches that the other side's tokens can go unlinked.
+- An entry's score is the geometric mean of its two probabilities, after each is multiplied by
+  n / (n + 1), where n is how often its given token was seen. Ties are sorted by their tokens.
+- An empty span has no links, so it's unplaced.

@@ -1,3 +1,86 @@
 # wordalign
-Learns which tokens correspond from paired sequences alone, such as sentences and their
-translations. SPEC.md describes it.
+A Stet package that learns which tokens correspond from paired sequences alone, such as sentences
+and their translations, or item descriptions and their billing codes. It gives you a ranked lexicon,
+the links within each pair, the phrases that go together, and a way to carry marked spans across.
+
+Add this folder to your project with `stet add DIR local/wordalign`. Then:
+
+```stet
+import local/wordalign { Pair, Span }
+
+fn main() {
+  pairs = [
+    Pair.of_words("the house", "das haus"),
+    Pair.of_words("the book", "das buch"),
+    Pair.of_words("a book", "ein buch"),
+  ]
+
+  model = wordalign.train(pairs)
+  for entry in model.lexicon(min_score: 0.3) {
+    Console.print("{entry.source} = {entry.target}")  // book = buch, and three more
+  }
+
+  pair = Pair.of_words("a small house", "ein haus")
+  alignment = model.align(pair)
+  Console.print("{alignment}")  // 0-0 2-1
+
+  match alignment.carry(Span { start: 2, end: 3 }) {
+    :placed(span) => Console.print(pair.target[span.start..span.end].join(" "))  // haus
+    :entangled(span) => Console.print("somewhere in {span.start}..{span.end}")
+    :unplaced => Console.print("no counterpart")
+  }
+}
+```
+
+demo/main.stet is a longer example.
+
+## Calls
+Tokens are compared exactly, so fold case and split off punctuation first if you need to.
+`Pair.of_words` splits at ASCII whitespace, and `Pair { source, target }` takes tokens of your own.
+Positions start at 0, and a span doesn't include its end.
+
+| Call | What it returns |
+|-|-|
+| `train(pairs, options)` | A model, trained in both directions. |
+| `model.lexicon(min_score)` | The tokens that were seen together, best first. Each entry has its probability in each direction, and a score from 0 to 1 that's high if both agree and the tokens aren't rare. |
+| `model.translations(source, min_score)`, `model.entry(source, target)` | The entries for one source token, or a single entry. |
+| `model.align(pair)`, `model.align_all(pairs)` | The links of a pair, which may be a new one. Tokens may stay unlinked, and unknown ones always do. |
+| `model.choices(pair)` | The links that each direction chose, before they were combined. |
+| `model.phrase_table(pairs, min_count, options)` | The phrase pairs of many pairs, commonest first, with how consistently each goes together. |
+| `alignment.phrases(options)` | The phrase pairs of one pair, as spans. |
+| `alignment.carry(span)` | The shortest span of the target that has all of the marked span's links. It's `:placed`, or `:entangled` if it's also linked to tokens outside the mark. A span without links is `:unplaced`, and one that's out of range fails. |
+| `alignment.flipped()` | The same links from the target's side, for carrying a span back. |
+| `Alignment.new(source_size, target_size, links)`, `Alignment.grow(forward, backward)` | An alignment from links of your own, or from two directions of your own. |
+
+| Option | Default | Meaning |
+|-|-|-|
+| `Options.rounds` | 5 | How many times the probabilities are re-estimated. |
+| `Options.position_preference` | 0 | From 0 to 100. Try 4 for languages with a similar word order. |
+| `Options.unlinked_chance` | 0.08 | From 0 to below 1. Raise it if many tokens are fillers, as in item descriptions. |
+| `PhraseOptions.max_size` | 7 | The most tokens on either side of a phrase. |
+| `PhraseOptions.allows_unlinked_edges` | false | Whether a phrase may begin or end with an unlinked token. |
+
+A pair's cost grows with the product of its two lengths, so split documents into sentences. On four
+cores, 100,000 pairs of about 20 tokens a side take about 5 s to train, 6 s to align, and 14 s for
+a phrase table, in 1.4 GB. A model can't be saved, but training again gives the same one.
+
+## What's proved
+- The final alignment has every link that both directions chose, and none that neither chose.
+- An extracted phrase pair has a link inside it and none that leads outside it, and is within the
+  size limit.
+- A span is reported as unplaced exactly when it has no links. Any other is carried to the shortest
+  span that has all of its links, and is called entangled exactly when that has other links too.
+- No link, phrase or carried span points outside its pair.
+
+## What's only tested
+- The probabilities and each direction's choices, against a plain textbook version.
+- That tokens never seen together aren't linked or listed, and that training repeats exactly.
+- Which of the links that only one direction chose are kept.
+- That no phrase pair is missed, against trying every two spans.
+- The lexicon's scores and order, and the phrase table's tokens, counts and order.
+- Accuracy at size. On a made-up corpus with known links, test/large.stet expects 99% of them to be
+  found, and 99% of those that are found to be true. Real text is harder.
+
+The options' ranges are checked at run time, and so is that `Alignment.grow` is given two alignments
+of the same size. A mistake there panics, so check a number from outside first, with
+`PositionPreference.of` or `UnlinkedChance.of`.
