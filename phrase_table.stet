@@ -13,7 +13,8 @@ pub data Phrase {
 }
 
 // Aligns the pairs, and returns the phrase pairs that were extracted at least min_count times. The
-// commonest come first, then the most consistent, and ties are sorted by their tokens.
+// commonest come first, then the most consistent, by the exact product of their two shares, and
+// ties are sorted by their tokens.
 pub fn Model.phrase_table(
   self,
   pairs: [Pair],
@@ -30,16 +31,26 @@ pub fn Model.phrase_table(
     }
   }
 
-  var phrases = tally.phrases(min_count)
-  phrases.sort_by(
-    phrase => (
-      -phrase.count,
-      -phrase.forward * phrase.backward,
-      phrase.source[..],
-      phrase.target[..],
-    )
-  )
-  phrases
+  var counted = tally.counted(min_count)
+  counted.sort_by(one => (-one.count, one.spread(), one.source, one.target))
+  counted.map(one => one.phrase())
+}
+
+// A phrase pair's count, and how many times each of its sides was extracted with anything.
+data Counted { source: [Text], target: [Text], count: Int, source_total: Int, target_total: Int }
+
+// Consistency is count² / spread, so of two with the same count, the less spread one has more. The
+// shares can't be compared instead, since equal products may round differently.
+fn Counted.spread(self) -> i128 { i128(@source_total) * i128(@target_total) }
+
+fn Counted.phrase(self) -> Phrase {
+  Phrase {
+    source: @source,
+    target: @target,
+    count: @count,
+    forward: F64(@count) / F64(@source_total),
+    backward: F64(@count) / F64(@target_total),
+  }
 }
 
 // Counts phrases without copying their tokens. A key of `together` is a position in each of the
@@ -60,15 +71,15 @@ fn Tally.add(edit self, source: [Text], target: [Text]) {
   @together.increment((source_at, target_at))
 }
 
-fn Tally.phrases(self, min_count: Int) -> List<Phrase> {
+fn Tally.counted(self, min_count: Int) -> List<Counted> {
   @together.filter_map(((source_at, target_at), count) => {
     if count < min_count { return none }
-    Phrase {
+    Counted {
       source: @sources.key_at(source_at),
       target: @targets.key_at(target_at),
       count,
-      forward: F64(count) / F64(@sources.value_at(source_at)),
-      backward: F64(count) / F64(@targets.value_at(target_at)),
+      source_total: @sources.value_at(source_at),
+      target_total: @targets.value_at(target_at),
     }
   })
 }
