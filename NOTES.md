@@ -25,8 +25,8 @@
   one of its tokens is still unlinked. At the end, a distant one is kept if both of its tokens are
   unlinked, and the forward direction's go first.
 - If a token has two equally likely partners, it chooses the one at the more similar position, and
-  then the earlier one. If it's just as likely to be unlinked, it stays unlinked. With a position
-  preference, rounding may settle a tie either way, though always the same way.
+  then the earlier one. If it's just as likely to be unlinked, it stays unlinked. Likelihoods
+  within one part in 10^10 count as equal, so that rounding doesn't settle a tie.
 - A pair with an empty side is accepted, and teaches that the other side's tokens can go unlinked.
 - An entry's score is the geometric mean of its two probabilities, after each is multiplied by
   n / (n + 1), where n is how often its given token was seen. Ties are sorted by their tokens.

@@ -46,7 +46,7 @@ pub fn Direction.choose(self, from: [TokenId?], to: [TokenId?], options: Options
     }
 
     winner = try best
-    if winner.likelihood > prior.unlinked * @unlinked[to_id] { winner.at } else { none }
+    if is_likelier(winner.likelihood, prior.unlinked * @unlinked[to_id]) { winner.at } else { none }
   })
 }
 
@@ -55,5 +55,12 @@ data Candidate { at: Int, likelihood: F64, gap: Int }
 // Without the second test, every copy of a repeated word would choose the first copy of its
 // translation, unless there was a preference for similar positions.
 fn Candidate.beats(self, rival: Candidate) -> Bool {
-  @likelihood > rival.likelihood or (@likelihood == rival.likelihood and @gap < rival.gap)
+  is_likelier(@likelihood, rival.likelihood)
+    or (not is_likelier(rival.likelihood, @likelihood) and @gap < rival.gap)
 }
+
+// Equal likelihoods can differ in their last digits, if they were added up in different ways. So
+// two that are within this fraction of each other count as a tie.
+const rounding_margin = 1e-10
+
+fn is_likelier(likelihood: F64, other: F64) -> Bool { likelihood > other * (1.0 + rounding_margin) }

@@ -1,5 +1,5 @@
-import wordalign { Alignment, Options, Pair, train }
-import ./corpora { Sentence, Sketches, books, is_close, pair_of, pairs_of }
+import wordalign { Options, Pair, train }
+import ./corpora { Sentence, Sketches, books, pair_of, pairs_of }
 import ./textbook
 
 fn linked(source: Str, target: Str) -> Text {
@@ -22,6 +22,20 @@ test "a tie goes to the earlier of two equally near tokens, or to staying unlink
   pairs = [Pair.of_words("a", "x")]
   expect "{train(pairs).choices(Pair.of_words("a a", "x")).forward}" == "0-0"
   expect train(pairs, Options { unlinked_chance: 0.5 }).align(pairs[0]).links.is_empty()
+}
+
+// Tokens that only come together are equally likely, but a's probabilities are sums of three
+// shares, and so round differently from b's.
+test "a tie is settled by position, however its probabilities round" {
+  pair = Pair.of_words("a a a b", "w x y z z")
+  expect "{train([pair]).choices(pair).forward}" == "0-0 1-1 1-2 2-3 3-4"
+}
+
+test "a token that's just as likely to be unlinked stays so, however its probabilities round" {
+  size = each(1..20)
+  pair = Pair { source: List.filled_by(size, at => "s{at}"), target: ["x", "y", "z"] }
+  options = Options { unlinked_chance: 1.0 / F64(size + 1) }
+  expect train([pair], options).choices(pair).forward.links.is_empty()
 }
 
 test "a model that was trained on nothing links nothing" {
@@ -58,26 +72,10 @@ test "each direction chooses what the textbook finds most likely" (
   backward_table = textbook.train(textbook.swapped(pairs), options)
   for pair in pairs + [pair_of(source, target)] {
     choices = model.choices(pair)
-    expect is_most_likely(choices.forward, forward_table, pair, options)
-    expect is_most_likely(
-      choices.backward.flipped(),
-      backward_table,
-      textbook.swapped([pair])[0],
-      options,
-    )
+    expect choices.forward.links == textbook.choose(forward_table, pair, options)
+    expect choices.backward.flipped().links
+      == textbook.choose(backward_table, textbook.swapped([pair])[0], options)
   }
-}
-
-// Rounding may settle a tie either way, so this compares likelihoods and not positions.
-fn is_most_likely(chosen: Alignment, table: textbook.Table, pair: Pair, options: Options) -> Bool {
-  for at in 0..pair.target.size {
-    weights = textbook.origin_weights(table, pair, at, options)
-    links = chosen.links.filter(link => link.target == at)
-    origin = links.first()?.source else pair.source.size
-    if links.size > 1 or not is_close(weights[origin], weights.max() else 0.0) { return false }
-  }
-
-  true
 }
 
 test "only tokens that were seen together are linked" (

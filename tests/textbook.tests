@@ -1,6 +1,6 @@
 // One direction, trained the slow and obvious way. It shares no code with the package.
 
-import wordalign { Options, Pair }
+import wordalign { Link, Options, Pair }
 
 // The probability of a target token given a source token, or given none.
 pub type Table = Map<(Text?, Text), F64>
@@ -51,7 +51,7 @@ fn distance(pair: Pair, source: Int, target: Int) -> F64 {
 }
 
 // How likely each origin is to have given the target token at a position.
-pub fn origin_weights(table: Table, pair: Pair, at: Int, options: Options) -> List<F64> {
+fn origin_weights(table: Table, pair: Pair, at: Int, options: Options) -> List<F64> {
   unlinked = if pair.source.is_empty() { 1.0 } else { F64(options.unlinked_chance) }
   nearness = List.filled_by(
     pair.source.size,
@@ -64,4 +64,24 @@ pub fn origin_weights(table: Table, pair: Pair, at: Int, options: Options) -> Li
   }
 
   weights
+}
+
+// Links each target token to its likeliest origin. A tie goes to staying unlinked, then to the
+// nearest token, and then to the first.
+pub fn choose(table: Table, pair: Pair, options: Options) -> List<Link> {
+  var links = List<Link>()
+  for target in 0..pair.target.size {
+    weights = origin_weights(table, pair, target, options)
+    best = weights.max() else panic("none is always an origin")
+    tied = List.filled_by(weights.size, i => i).filter(i => best - weights[i] <= best * 1e-10)
+    if tied.has(pair.source.size) { continue }
+
+    // Distances are whole numbers of these steps, so rounding takes out the floats' error.
+    steps = F64(2 * pair.source.size * pair.target.size)
+    source = tied.min_by(i => ((distance(pair, i, target) * steps).round(), i))
+      else panic("the best is tied with itself")
+    links.push(Link { source, target })
+  }
+
+  links.sorted()
 }
