@@ -15,10 +15,30 @@ pub data PhraseOptions {
 // options allow. They're sorted by the source's start and end, and then by the target's.
 pub fn Alignment.phrases(self, options: PhraseOptions = PhraseOptions {}) -> List<PhrasePair> {
   claim every pair in result { @is_phrase(pair, options.max_size) }
+  claim options.allows_unlinked_edges or every pair in result { @has_linked_edges(pair) }
+
+  // None is missed, and none is repeated.
+  claim every pair: PhrasePair {
+    if @is_wanted(pair, options) { result.has(pair) }
+  }
+
+  claim is_ascending(result)
 
   var found = List<PhrasePair>()
   for start in 0..@source_size {
-    for end in start + 1..=min(start + options.max_size, @source_size) {
+    for end in start + 1..min(start + options.max_size, @source_size) + 1 {
+      invariant every pair in found {
+        @is_wanted(pair, options) and (pair.source.start, pair.source.end) < (start, end)
+      }
+
+      invariant every pair: PhrasePair {
+        if @is_wanted(pair, options) and (pair.source.start, pair.source.end) < (start, end) {
+          found.has(pair)
+        }
+      }
+
+      invariant is_ascending(found)
+
       source = Span { start, end }
       target = @cover(source) else continue
       if target.end - target.start > options.max_size { break }
@@ -42,13 +62,43 @@ fn Alignment.links_source(self, position: Int) -> Bool {
 // Returns a phrase pair, and each way to extend its target over the unlinked tokens beside it.
 fn Alignment.widenings(self, pair: PhrasePair, max_size: Size) -> List<PhrasePair> {
   proved require @is_phrase(pair, max_size)
+  proved require @is_cover(pair.source, pair.target)
 
-  claim every wider in result { @is_phrase(wider, max_size) }
+  claim every wider in result { @is_phrase(wider, max_size) and wider.source == pair.source }
+  claim every wider: PhrasePair {
+    if @is_phrase(wider, max_size) and wider.source == pair.source { result.has(wider) }
+  }
+
+  claim is_ascending(result)
 
   room = @room_around(pair.target)
   var found = List<PhrasePair>()
-  for start in max(room.start, pair.target.end - max_size)..=pair.target.start {
-    for end in pair.target.end..=min(room.end, start + max_size) {
+  for start in max(room.start, pair.target.end - max_size)..pair.target.start + 1 {
+    invariant every wider: PhrasePair {
+      if @is_phrase(wider, max_size)
+          and wider.source == pair.source
+          and wider.target.start < start {
+        found.has(wider)
+      }
+    }
+
+    invariant is_ascending(found)
+
+    for end in pair.target.end..min(room.end, start + max_size) + 1 {
+      invariant every wider in found {
+        @is_phrase(wider, max_size)
+          and wider.source == pair.source
+          and (wider.target.start, wider.target.end) < (start, end)
+      }
+
+      invariant every wider: PhrasePair {
+        if @is_phrase(wider, max_size)
+            and wider.source == pair.source
+            and (wider.target.start, wider.target.end) < (start, end) {
+          found.has(wider)
+        }
+      }
+
       found.push(PhrasePair { source: pair.source, target: Span { start, end } })
     }
   }
@@ -62,6 +112,14 @@ fn Alignment.room_around(self, target: Span) -> Span {
   claim every link in @links {
     if lies_in(link.target, result) { lies_in(link.target, target) }
   }
+
+  // It goes as far as it can.
+  claim result.start == 0 or any link in @links {
+    link.target == result.start - 1 and link.target < target.start
+  }
+
+  claim result.end == @target_size
+    or any link in @links { link.target == result.end and link.target >= target.end }
 
   var start = 0, end = Int(@target_size)
   for link in @links {
@@ -78,4 +136,28 @@ pub spec fn Alignment.is_phrase(self, pair: PhrasePair, max_size: Int) -> Bool {
     and 0 <= pair.target.start < pair.target.end <= min(@target_size, pair.target.start + max_size)
     and (any link in @links { lies_in(link.source, pair.source) })
     and @is_closed(pair.source, pair.target)
+}
+
+// Both spans begin and end with a linked token.
+pub spec fn Alignment.has_linked_edges(self, pair: PhrasePair) -> Bool {
+  (any link in @links { link.source == pair.source.start })
+    and (any link in @links { link.source == pair.source.end - 1 })
+    and (any link in @links { link.target == pair.target.start })
+    and (any link in @links { link.target == pair.target.end - 1 })
+}
+
+// It's a phrase pair that the options allow.
+pub spec fn Alignment.is_wanted(self, pair: PhrasePair, options: PhraseOptions) -> Bool {
+  @is_phrase(pair, options.max_size) and (options.allows_unlinked_edges or @has_linked_edges(pair))
+}
+
+pub spec fn is_ascending(pairs: [PhrasePair]) -> Bool {
+  every j in 0..pairs.size {
+    every i in 0..j { comes_before(pairs[i], pairs[j]) }
+  }
+}
+
+spec fn comes_before(a: PhrasePair, b: PhrasePair) -> Bool {
+  (a.source.start, a.source.end, a.target.start, a.target.end)
+    < (b.source.start, b.source.end, b.target.start, b.target.end)
 }
