@@ -46,6 +46,22 @@ pub type Model {
   options: Options,
 }
 
+// Either direction has a probability for the two tokens.
+pub spec fn Model.saw_together(self, source: Str, target: Str) -> Bool {
+  @sources.position(source) is some(source_id)
+    and @targets.position(target) is some(target_id)
+    and (@forward.lists(source_id, target_id) or @backward.lists(target_id, source_id))
+}
+
+// Each link joins two of the pair's tokens that were seen together.
+pub spec fn Model.supports(self, pair: Pair, found: Alignment) -> Bool {
+  found.source_size == pair.source.size
+    and found.target_size == pair.target.size
+    and every link in found.links {
+      @saw_together(pair.source[link.source], pair.target[link.target])
+    }
+}
+
 // Trains the two directions separately, each on its own core if there are two.
 pub fn train(pairs: [Pair], options: Options = Options {}) -> Model {
   var source = Side.new(), target = Side.new()
@@ -77,6 +93,17 @@ pub fn Model.choices(self, pair: Pair) -> Choices {
   claim result.backward.source_size == pair.source.size
     and result.backward.target_size == pair.target.size
 
+  // A token chooses at most one partner, and only one that it was seen with.
+  claim every a in result.forward.links {
+    every b in result.forward.links { a.target != b.target or a == b }
+  }
+
+  claim every a in result.backward.links {
+    every b in result.backward.links { a.source != b.source or a == b }
+  }
+
+  claim @supports(pair, result.forward) and @supports(pair, result.backward)
+
   source = pair.source.map(token => id_of(@sources, token))
   target = pair.target.map(token => id_of(@targets, token))
   Choices {
@@ -91,8 +118,21 @@ fn chosen_links(
   to: [TokenId?],
   options: Options,
 ) -> Alignment {
+  claim result.source_size == from.size and result.target_size == to.size
+  claim every a in result.links {
+    every b in result.links { a.target != b.target or a == b }
+  }
+
+  claim every link in result.links { direction.lists_both(from[link.source], to[link.target]) }
+
+  choices = direction.choose(from, to, options)
   var links = List<Link>()
-  for target, choice in direction.choose(from, to, options) {
+  for target, choice in choices {
+    // Each link is its target's one choice.
+    invariant every link in links {
+      0 <= link.target < target and choices[link.target] == link.source
+    }
+
     if choice is some(source) { links.push(Link { source, target }) }
   }
 
@@ -112,11 +152,17 @@ pub fn Model.align(self, pair: Pair) -> Alignment {
     chosen.forward.links.has(link) or chosen.backward.links.has(link)
   }
 
+  claim @supports(pair, result)
+
   choices = @choices(pair)
   Alignment.grow(choices.forward, choices.backward)
 }
 
 // Aligns each pair, on all of the cores.
 pub fn Model.align_all(self, pairs: [Pair]) -> List<Alignment> {
+  claim result.size == pairs.size
+  claim every at, pair in pairs { result[at] == @align(pair) }
+  claim every at, pair in pairs { @supports(pair, result[at]) }
+
   parallel.map(pairs, pair => @align(pair))
 }

@@ -16,8 +16,20 @@ pub data Direction {
   unlinked: List<F64>,
 }
 
+// The "from" token's row has the "to" token.
+pub spec fn Direction.lists(self, from: Int, to: Int) -> Bool {
+  0 <= from < @rows.size and any token in @rows[from].tokens { token == to }
+}
+
+// Both tokens are known, and the first one's row has the second.
+pub spec fn Direction.lists_both(self, from: TokenId?, to: TokenId?) -> Bool {
+  from is some(from_id) and to is some(to_id) and @lists(from_id, to_id)
+}
+
 // Returns none if the two were never seen together.
 pub fn Direction.chance(self, from: TokenId, to: TokenId) -> F64? {
+  claim if result is not none { @lists(from, to) }
+
   row = @rows[from]
   at = row.tokens.partition_point(token => token < to)
   if row.tokens.get(at) == to { row.chances[at] } else { none }
@@ -27,6 +39,11 @@ pub fn Direction.chance(self, from: TokenId, to: TokenId) -> F64? {
 // from, or none if it's more likely to be unlinked. A token that wasn't seen in training is given
 // as none, and is never linked.
 pub fn Direction.choose(self, from: [TokenId?], to: [TokenId?], options: Options) -> List<Int?> {
+  claim result.size == to.size
+  claim every to_at, choice in result {
+    if choice is some(at) { 0 <= at < from.size and @lists_both(from[at], to[to_at]) }
+  }
+
   from_places = positions.places(from.size, options.position_preference)
   to_places = positions.places(to.size, options.position_preference)
   List.filled_by(to.size, to_at => {
@@ -34,6 +51,10 @@ pub fn Direction.choose(self, from: [TokenId?], to: [TokenId?], options: Options
     prior = to_places[to_at].prior(from_places, options)
     var best: Candidate? = none
     for at, from_id in from {
+      invariant if best is some(one) {
+        0 <= one.at < from.size and @lists_both(from[one.at], to_id)
+      }
+
       chance = @chance(from_id else continue, to_id) else continue
       candidate = Candidate {
         at,
