@@ -45,6 +45,10 @@ pub type Model {
   backward: Direction,
   options: Options,
 }
+  claim @forward.is_sorted() and @backward.is_sorted()
+  claim every a: TokenId {
+    every b: TokenId { @forward.lists(a, b) == @backward.lists(b, a) }
+  }
 
 // Either direction has a probability for the two tokens.
 pub spec fn Model.saw_together(self, source: Str, target: Str) -> Bool {
@@ -64,8 +68,27 @@ pub spec fn Model.supports(self, pair: Pair, found: Alignment) -> Bool {
 
 // Trains the two directions separately, each on its own core if there are two.
 pub fn train(pairs: [Pair], options: Options = Options {}) -> Model {
+  claim every a: Text {
+    every b: Text {
+      result.saw_together(a, b) == any pair in pairs { pair.source.has(a) and pair.target.has(b) }
+    }
+  }
+
   var source = Side.new(), target = Side.new()
-  for pair in pairs {
+  for at, pair in pairs {
+    invariant source.bounds.size == at and target.bounds.size == at
+    invariant every done in 0..at {
+      every token: Text {
+        source.has_token(done, token) == pairs[done].source.has(token)
+      }
+    }
+
+    invariant every done in 0..at {
+      every token: Text {
+        target.has_token(done, token) == pairs[done].target.has(token)
+      }
+    }
+
     source.add(pair.source)
     target.add(pair.target)
   }

@@ -21,6 +21,11 @@ pub spec fn Direction.lists(self, from: Int, to: Int) -> Bool {
   0 <= from < @rows.size and any token in @rows[from].tokens { token == to }
 }
 
+// Each row can be searched by halving.
+pub spec fn Direction.is_sorted(self) -> Bool {
+  every row in @rows { row.tokens.is_sorted() }
+}
+
 // Both tokens are known, and the first one's row has the second.
 pub spec fn Direction.lists_both(self, from: TokenId?, to: TokenId?) -> Bool {
   from is some(from_id) and to is some(to_id) and @lists(from_id, to_id)
@@ -29,6 +34,7 @@ pub spec fn Direction.lists_both(self, from: TokenId?, to: TokenId?) -> Bool {
 // Returns none if the two were never seen together.
 pub fn Direction.chance(self, from: TokenId, to: TokenId) -> F64? {
   claim if result is not none { @lists(from, to) }
+  claim if @is_sorted() and @lists(from, to) { result is not none }
 
   row = @rows[from]
   at = row.tokens.partition_point(token => token < to)

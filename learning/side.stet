@@ -13,12 +13,33 @@ pub type Side {
   // Where each sequence starts and ends in ids.
   pub readonly bounds: List<(Size, Size)> = [],
 }
+  claim every id in @ids { id < @vocabulary.size }
+  claim every (start, end) in @bounds { start <= end <= @ids.size }
 
 pub fn Side.new() -> Side { Side {} }
 
+// The sequence with the given number has a token with this id.
+pub spec fn Side.has_id(self, number: Int, id: Int) -> Bool {
+  0 <= number < @bounds.size and any at in @bounds[number].0..@bounds[number].1 { @ids[at] == id }
+}
+
+pub spec fn Side.has_token(self, number: Int, token: Str) -> Bool {
+  @vocabulary.position(token) is some(id) and @has_id(number, id)
+}
+
 pub fn Side.add(edit self, sequence: [Text]) {
+  claim @bounds.size == old @bounds.size + 1
+  claim every token: Text { @has_token(old @bounds.size, token) == sequence.has(token) }
+  claim every number in 0..old @bounds.size {
+    every token: Text {
+      @has_token(number, token) == (old self).has_token(number, token)
+    }
+  }
+
   start = @ids.size
-  for token in sequence {
+  for at, token in sequence {
+    invariant @ids.size == start + at and @ids[..start] == old @ids
+
     id = @vocabulary.position_or_insert(token, 0)
     @vocabulary.value_at(id) += 1
     @ids.push(u32(id))

@@ -27,6 +27,11 @@ type Evidence {
 pub fn train(from: Side, to: Side, options: Options) -> Direction {
   require from.bounds.size == to.bounds.size
 
+  claim result.is_sorted()
+  claim every a: TokenId {
+    every b: TokenId { result.lists(a, b) == share_a_pair(from, a, to, b) }
+  }
+
   evidence = Evidence.gather(from, to, options)
   var direction = evidence.uniform_start()
   for _ in 0..options.rounds { evidence.reestimate(edit direction) }
@@ -34,12 +39,33 @@ pub fn train(from: Side, to: Side, options: Options) -> Direction {
 }
 
 fn Evidence.gather(from: Side, to: Side, options: Options) -> Evidence {
+  proved require from.bounds.size == to.bounds.size
+
+  claim result.occurrences.size == from.vocabulary.size and result.tokens == to.ids
+  claim every id, occurrences in result.occurrences {
+    every occurrence in occurrences { is_from(occurrence, id, from, to) }
+  }
+
+  claim every id, occurrences in result.occurrences {
+    every pair, bounds in to.bounds {
+      if from.has_id(pair, id) { has_bounds(occurrences, bounds) }
+    }
+  }
+
   var occurrences = List.filled(from.vocabulary.size, List<Occurrence>())
   var places = List<Place>(), priors = List<Prior>()
   for pair, (from_start, from_end) in from.bounds {
     (start, end) = to.bounds[pair]
     from_places = positions.places(from_end - from_start, options.position_preference)
     for at, place in from_places {
+      invariant every id, found in occurrences {
+        every occurrence in found { is_from(occurrence, id, from, to) }
+      }
+
+      invariant every i in from_start..from_start + at {
+        has_bounds(occurrences[from.ids[i]], (start, end))
+      }
+
       occurrences[from.ids[from_start + at]].push(Occurrence { place, start, end })
     }
 
@@ -54,11 +80,25 @@ fn Evidence.gather(from: Side, to: Side, options: Options) -> Evidence {
 
 // Gives the same probability to every two tokens that occur together.
 fn Evidence.uniform_start(self) -> Direction {
+  claim result.rows.size == @occurrences.size and result.is_sorted()
+  claim every id, row in result.rows {
+    every token: TokenId { row.tokens.has(token) == @is_across(@occurrences[id], token) }
+  }
+
   chance = 1.0 / F64(@to_vocabulary_size)
   var rows = List<Row>(), last_row = List.filled(@to_vocabulary_size, -1)
   for row, occurrences in @occurrences {
     var tokens = List<TokenId>()
-    for occurrence in occurrences {
+    for count, occurrence in occurrences {
+      invariant every token, last in last_row {
+        last < row or (last == row and any one in tokens { one == token })
+      }
+
+      invariant every token in tokens { @is_across(occurrences, token) }
+      invariant every done in occurrences[..count] {
+        every at in done.start..done.end { at < @tokens.size and tokens.has(@tokens[at]) }
+      }
+
       for token in @tokens[occurrence.start..occurrence.end] {
         if replace(edit last_row[token], row) != row { tokens.push(token) }
       }
@@ -74,6 +114,8 @@ fn Evidence.uniform_start(self) -> Direction {
 // One round. Each "to" token is shared among the tokens that it may have come from, by how likely
 // each is to have given it. Then each row's shares are scaled to be its new probabilities.
 fn Evidence.reestimate(self, edit direction: Direction) {
+  claim have_same_tokens(direction.rows, old direction.rows)
+
   // A link's share of a token is the link's probability, times its weight, times that token's
   // scale.
   var scales = @summed_chances(direction.rows)
@@ -109,6 +151,8 @@ fn Evidence.summed_chances(self, rows: [Row]) -> List<F64> {
 
 // Replaces each link's probability with its part of all the shares that its row was given.
 fn Evidence.rescale(self, edit rows: [Row], scales: [F64]) {
+  claim have_same_tokens(rows, old rows)
+
   var sums = List.filled(@to_vocabulary_size, 0.0)
   for id, edit row in rows {
     for occurrence in @occurrences[id] {
@@ -127,4 +171,33 @@ fn normalize(edit shares: [F64]) {
   total = shares.sum()
   if total == 0.0 { return }
   for edit share in shares { share /= total }
+}
+
+// The claims are written in terms of these definitions.
+
+pub spec fn share_a_pair(from: Side, from_id: Int, to: Side, to_id: Int) -> Bool {
+  any pair in 0..from.bounds.size { from.has_id(pair, from_id) and to.has_id(pair, to_id) }
+}
+
+spec fn have_same_tokens(rows: [Row], others: [Row]) -> Bool {
+  rows.size == others.size and every id, row in rows { row.tokens == others[id].tokens }
+}
+
+// The "to" token is across from one of the occurrences.
+spec fn Evidence.is_across(self, occurrences: [Occurrence], token: Int) -> Bool {
+  any occurrence in occurrences {
+    any at in occurrence.start..occurrence.end { at < @tokens.size and @tokens[at] == token }
+  }
+}
+
+// One of the occurrences is across from the sequence with these bounds.
+spec fn has_bounds(occurrences: [Occurrence], bounds: (Size, Size)) -> Bool {
+  any occurrence in occurrences { occurrence.start == bounds.0 and occurrence.end == bounds.1 }
+}
+
+// The occurrence is across from the other side of a pair that has the "from" token.
+spec fn is_from(occurrence: Occurrence, id: Int, from: Side, to: Side) -> Bool {
+  any pair, bounds in to.bounds {
+    from.has_id(pair, id) and occurrence.start == bounds.0 and occurrence.end == bounds.1
+  }
 }

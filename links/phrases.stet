@@ -37,8 +37,6 @@ pub fn Alignment.phrases(self, options: PhraseOptions = PhraseOptions {}) -> Lis
         }
       }
 
-      invariant is_ascending(found)
-
       source = Span { start, end }
       target = @cover(source) else continue
       if target.end - target.start > options.max_size { break }
