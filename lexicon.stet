@@ -4,16 +4,16 @@ part of wordalign
 
 pub type Score = F64 where 0.0 <= it <= 1.0
 
-// Two tokens that were seen together. Each number is from 0 to 1.
+// Two tokens that were seen together.
 pub data Entry {
   source: Text,
   target: Text,
   // The probability of the target given the source, and of the source given the target.
-  forward: F64,
-  backward: F64,
+  forward: Probability,
+  backward: Probability,
   // The geometric mean of the two, each discounted if its token is rare. So it's high only if both
   // directions agree, and one stray pair can't score above 0.5.
-  score: F64,
+  score: Score,
 }
 
 // Returns none if the two tokens were never seen together.
@@ -43,9 +43,10 @@ fn Model.entries_of(self, source: TokenId, min_score: Score) -> List<Entry> {
 fn Model.entry_by_ids(self, source: TokenId, target: TokenId, min_score: Score) -> Entry? {
   forward = try @forward.chance(source, target)
   backward = @backward.chance(target, source) else panic("both directions saw the same pairs")
-  trusted_forward = forward * trust(@sources.value_at(source))
-  trusted_backward = backward * trust(@targets.value_at(target))
-  score = (trusted_forward * trusted_backward).sqrt()
+  score = geometric_mean(
+    trusted(forward, @sources.value_at(source)),
+    trusted(backward, @targets.value_at(target)),
+  )
   if score < min_score { return none }
   Entry {
     source: @sources.key_at(source),
@@ -58,7 +59,17 @@ fn Model.entry_by_ids(self, source: TokenId, target: TokenId, min_score: Score) 
 
 // Discounts a token's probabilities as if it had been seen once more, with some other translation.
 // Otherwise the top of a real lexicon is all words that were seen once, in a pair of their own.
-fn trust(times_seen: Int) -> F64 { F64(times_seen) / F64(times_seen + 1) }
+fn trusted(chance: Probability, times_seen: Size) -> Probability {
+  claim never panics
+
+  chance * probability.share(times_seen, times_seen + 1)
+}
+
+fn geometric_mean(a: Probability, b: Probability) -> Score {
+  claim never panics
+
+  (a * b).sqrt()
+}
 
 fn ranked(take entries: List<Entry>) -> List<Entry> {
   entries.sort_by(entry => (-entry.score, entry.source[..], entry.target[..]))

@@ -8,8 +8,8 @@ pub data Phrase {
   // How many times the two were extracted together.
   count: Int,
   // That count's share of all the times that the source was extracted, and the target.
-  forward: F64,
-  backward: F64,
+  forward: Probability,
+  backward: Probability,
 }
 
 // Aligns the pairs, and returns the phrase pairs that were extracted at least min_count times. The

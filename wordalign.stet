@@ -8,6 +8,7 @@ part lexicon, phrase_table
 import parallel
 import ./learning/direction { Direction }
 import ./learning/options as training_options
+import ./learning/probability
 import ./learning/side { Side, TokenId, Vocabulary, id_of }
 import ./learning/training
 import ./links/alignment
@@ -15,6 +16,7 @@ import ./links/alignment
 pub type Options = training_options.Options
 pub type UnlinkedChance = training_options.UnlinkedChance
 pub type PositionPreference = training_options.PositionPreference
+pub type Probability = probability.Probability
 
 pub type Link = alignment.Link
 pub type Alignment = alignment.Alignment

@@ -3,17 +3,18 @@
 
 import ./options { Options }
 import ./positions
+import ./probability { Probability }
 import ./side { TokenId }
 
 // The tokens that were seen across from one token, in ascending order, and the probability that it
 // gives each. No other token has any.
-pub data Row { tokens: List<TokenId>, chances: List<F64> }
+pub data Row { tokens: List<TokenId>, chances: List<Probability> }
 
 pub data Direction {
   // A row for each "from" token.
   rows: List<Row>,
   // For each "to" token, the probability that it's the one to appear when one comes from nothing.
-  unlinked: List<F64>,
+  unlinked: List<Probability>,
 }
 
 // The "from" token's row has the "to" token.
@@ -32,7 +33,7 @@ pub spec fn Direction.lists_both(self, from: TokenId?, to: TokenId?) -> Bool {
 }
 
 // Returns none if the two were never seen together.
-pub fn Direction.chance(self, from: TokenId, to: TokenId) -> F64? {
+pub fn Direction.chance(self, from: TokenId, to: TokenId) -> Probability? {
   claim if result is not none { @lists(from, to) }
   claim if @is_sorted() and @lists(from, to) { result is not none }
 

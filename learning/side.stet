@@ -4,7 +4,7 @@
 pub type TokenId = u32
 
 // The distinct tokens, in the order that they first appeared, and how many times each did.
-pub type Vocabulary = Map<Text, Int>
+pub type Vocabulary = Map<Text, Size>
 
 pub type Side {
   pub readonly vocabulary: Vocabulary = Map(),

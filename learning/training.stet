@@ -8,6 +8,7 @@
 import ./direction { Direction, Row }
 import ./options { Options }
 import ./positions { Place, Prior }
+import ./probability { Probability }
 import ./side { Side, TokenId }
 
 // One appearance of a "from" token. The "to" tokens across from it are those in start..end.
@@ -85,7 +86,8 @@ fn Evidence.uniform_start(self) -> Direction {
     every token: TokenId { row.tokens.has(token) == @is_across(@occurrences[id], token) }
   }
 
-  chance = 1.0 / F64(@to_vocabulary_size)
+  // With no "to" tokens, nothing gets this.
+  chance = probability.share(1, max(@to_vocabulary_size, 1))
   var rows = List<Row>(), last_row = List.filled(@to_vocabulary_size, -1)
   for row, occurrences in @occurrences {
     var tokens = List<TokenId>()
@@ -127,8 +129,7 @@ fn Evidence.reestimate(self, edit direction: Direction) {
     scales[at] = @priors[at].linked / likelihood
   }
 
-  normalize(edit unlinked_shares)
-  direction.unlinked = unlinked_shares
+  direction.unlinked = normalized(unlinked_shares)
   @rescale(edit direction.rows, scales)
 }
 
@@ -161,16 +162,21 @@ fn Evidence.rescale(self, edit rows: [Row], scales: [F64]) {
       }
     }
 
-    for at, token in row.tokens { row.chances[at] *= replace(edit sums[token], 0.0) }
-    normalize(edit row.chances)
+    var shares = List.filled(row.tokens.size, 0.0)
+    for at, token in row.tokens {
+      shares[at] = row.chances[at] * replace(edit sums[token], 0.0)
+    }
+
+    row.chances = normalized(shares)
   }
 }
 
-// The total is 0 if no token can be unlinked, and then the shares stay 0.
-fn normalize(edit shares: [F64]) {
+// The total is 0 if no token can be unlinked, and then the shares stay 0. It isn't proved that the
+// shares are finite and not negative, so each result is checked here, where a NaN would first be
+// stored. Later it would only leave tokens unlinked, and nobody would notice.
+fn normalized(shares: [F64]) -> List<Probability> {
   total = shares.sum()
-  if total == 0.0 { return }
-  for edit share in shares { share /= total }
+  shares.map(share => Probability(if total == 0.0 { share } else { share / total }))
 }
 
 // The claims are written in terms of these definitions.

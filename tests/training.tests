@@ -1,4 +1,4 @@
-import wordalign { Model, Options, Pair, PositionPreference, UnlinkedChance, train }
+import wordalign { Model, Options, Pair, PositionPreference, Probability, UnlinkedChance, train }
 import ./corpora { Sketches, Word, books, is_close, pairs_of }
 import ./textbook
 
@@ -54,6 +54,38 @@ test "extreme options still give probabilities" (sketches: Sketches) {
     expect entries.all(entry => 0.0 <= entry.forward <= 1.0 and 0.0 <= entry.backward <= 1.0)
     expect entries.is_empty() or is_close(entries.sum(entry => entry.forward), 1.0)
   }
+
+  for target in Word.all {
+    entries = Word.all.filter_map(source => model.entry(source.name, target.name))
+    expect entries.is_empty() or is_close(entries.sum(entry => entry.backward), 1.0)
+  }
+}
+
+// After many rounds, most of these probabilities are too small for a float. Dividing by a sum of
+// them would give a NaN, and training would panic.
+test "extreme options give probabilities for long and lopsided pairs too" {
+  long = List.filled_by(40, at => "w{at % 13}")
+  pairs = [
+    Pair { source: long, target: long.reversed() },
+    Pair { source: ["w0"], target: long },
+    Pair { source: long, target: ["w1"] },
+    Pair { source: [], target: long },
+    Pair { source: ["alone"], target: [] },
+  ]
+
+  options = Options {
+    rounds: 1000,
+    unlinked_chance: each(0.0, 5e-324, 1e-200, 0.9999999999999999),
+    position_preference: each(0.0, 100.0),
+  }
+
+  lexicon = train(pairs, options).lexicon()
+  expect is_close(lexicon.sum(entry => entry.forward), 13.0)
+  expect is_close(lexicon.sum(entry => entry.backward), 13.0)
+}
+
+test "a probability that's out of range or not a number is refused" {
+  expect Probability.of(each(-0.1, 1.1, 0.0 / 0.0)) is none
 }
 
 test "an option that's out of range or not a number is refused" {
