@@ -18,24 +18,78 @@ pub data Entry {
 
 // Returns none if the two tokens were never seen together.
 pub fn Model.entry(self, source: Str, target: Str) -> Entry? {
+  claim (result is not none) == @saw_together(source, target)
+  claim if result is some(entry) { entry.source == source and entry.target == target }
+
   @entry_by_ids(try id_of(@sources, source), try id_of(@targets, target), 0.0)
 }
 
 // Returns every entry with at least the given score. The best come first, and ties are sorted by
 // their source and then their target.
 pub fn Model.lexicon(self, min_score: Score = 0.0) -> List<Entry> {
+  claim every entry in result {
+    @saw_together(entry.source, entry.target) and entry.score >= min_score
+  }
+
+  claim every a: Text {
+    every b: Text {
+      if @entry(a, b) is some(entry) and entry.score >= min_score { result.has(entry) }
+    }
+  }
+
+  claim is_ranked(result)
+
   var entries = List<Entry>()
-  for source in 0..@sources.size { entries.append(@entries_of(u32(source), min_score)) }
+  for source in 0..@sources.size {
+    invariant every entry in entries {
+      @saw_together(entry.source, entry.target) and entry.score >= min_score
+    }
+
+    invariant every a: Text {
+      every b: Text {
+        if @sources.position(a) is some(id)
+            and id < source
+            and @entry(a, b) is some(entry)
+            and entry.score >= min_score {
+          entries.has(entry)
+        }
+      }
+    }
+
+    entries.append(@entries_of(u32(source), min_score))
+  }
+
   ranked(entries)
 }
 
 // Returns the part of the lexicon that's about one source token. It's empty for an unknown one.
 pub fn Model.translations(self, source: Str, min_score: Score = 0.0) -> List<Entry> {
+  claim every entry in result {
+    entry.source == source and @saw_together(source, entry.target) and entry.score >= min_score
+  }
+
+  claim every target: Text {
+    if @entry(source, target) is some(entry) and entry.score >= min_score { result.has(entry) }
+  }
+
+  claim is_ranked(result)
+
   id = id_of(@sources, source) else return []
   ranked(@entries_of(id, min_score))
 }
 
 fn Model.entries_of(self, source: TokenId, min_score: Score) -> List<Entry> {
+  proved require source < @sources.size
+
+  spec token = @sources.key_at(source)
+  claim every entry in result {
+    entry.source == token and @saw_together(token, entry.target) and entry.score >= min_score
+  }
+
+  claim every target: Text {
+    if @entry(token, target) is some(entry) and entry.score >= min_score { result.has(entry) }
+  }
+
   @forward.rows[source].tokens.filter_map(target => @entry_by_ids(source, target, min_score))
 }
 
@@ -72,6 +126,17 @@ fn geometric_mean(a: Probability, b: Probability) -> Score {
 }
 
 fn ranked(take entries: List<Entry>) -> List<Entry> {
+  claim is_permutation(result, old entries) and is_ranked(result)
+
   entries.sort_by(entry => (-entry.score, entry.source[..], entry.target[..]))
   entries
+}
+
+// The best come first, and ties are in the order of their tokens.
+pub spec fn is_ranked(entries: [Entry]) -> Bool {
+  every at in 1..entries.size { may_precede(entries[at - 1], entries[at]) }
+}
+
+spec fn may_precede(a: Entry, b: Entry) -> Bool {
+  a.score > b.score or (a.score == b.score and (a.source, a.target) <= (b.source, b.target))
 }

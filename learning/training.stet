@@ -59,10 +59,6 @@ fn Evidence.gather(from: Side, to: Side, options: Options) -> Evidence {
     (start, end) = to.bounds[pair]
     from_places = positions.places(from_end - from_start, options.position_preference)
     for at, place in from_places {
-      invariant every id, found in occurrences {
-        every occurrence in found { is_from(occurrence, id, from, to) }
-      }
-
       invariant every i in from_start..from_start + at {
         has_bounds(occurrences[from.ids[i]], (start, end))
       }
