@@ -3,7 +3,7 @@
 
 pub module
 
-part lexicon, phrase_table
+part lexicon, phrase_table, phrase_tally
 
 import parallel
 import ./learning/direction { Direction }
