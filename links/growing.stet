@@ -17,8 +17,11 @@ const neighbor_steps: [(Int, Int); 8] = [
 // The links that have been kept so far, in the order that they were kept, and the tokens that
 // they touch.
 type Growth { links: List<Link>, sources: Set<Int>, targets: Set<Int> }
+  claim are_ends_of(@links, @sources, @targets)
 
 fn Growth.keep(edit self, link: Link) {
+  claim @links == old @links + [link]
+
   @links.push(link)
   @sources.add(link.source)
   @targets.add(link.target)
@@ -26,6 +29,8 @@ fn Growth.keep(edit self, link: Link) {
 
 // Counts the link's tokens that have no link yet.
 fn Growth.free_ends(self, link: Link) -> Int {
+  claim result == Int(not has_source(@links, link)) + Int(not has_target(@links, link))
+
   Int(not @sources.has(link.source)) + Int(not @targets.has(link.target))
 }
 
@@ -35,6 +40,8 @@ fn Growth.free_ends(self, link: Link) -> Int {
 pub fn Alignment.grow(forward: Alignment, backward: Alignment) -> Alignment {
   require forward.source_size == backward.source_size, forward.target_size == backward.target_size
 
+  spec shared = forward.links.filter(link => backward.links.has(link))
+
   claim result.source_size == forward.source_size and result.target_size == forward.target_size
   claim every link in forward.links {
     if backward.links.has(link) { result.links.has(link) }
@@ -42,9 +49,48 @@ pub fn Alignment.grow(forward: Alignment, backward: Alignment) -> Alignment {
 
   claim every link in result.links { forward.links.has(link) or backward.links.has(link) }
 
+  // A chosen link is only left out if one of its tokens has another.
+  claim every link in forward.links + backward.links {
+    has_source(result.links, link) or has_target(result.links, link)
+  }
+
+  // Next to an agreed link, it's only left out if both of them have.
+  claim every link in forward.links + backward.links {
+    if any other in shared { are_neighbors(other, link) } {
+      has_source(result.links, link) and has_target(result.links, link)
+    }
+  }
+
+  // A link that only one direction chose never joins two tokens that both have agreed links.
+  claim every link in result.links {
+    shared.has(link) or not (has_source(shared, link) and has_target(shared, link))
+  }
+
   chosen = forward.links + backward.links
   chosen_backward = Set.of(backward.links)
   agreed = forward.links.filter(link => chosen_backward.has(link))
+  prove agreed == shared
+  kept = grown_from(agreed, chosen)
+  spec unsorted = kept
+  grown = Alignment.of_fitting(forward.source_size, forward.target_size, kept)
+  proof same_ends(unsorted, grown.links)
+  grown
+}
+
+fn grown_from(agreed: [Link], chosen: [Link]) -> List<Link> {
+  claim every link in agreed { result.has(link) }
+  claim every link in result {
+    agreed.has(link)
+      or (chosen.has(link) and not (has_source(agreed, link) and has_target(agreed, link)))
+  }
+
+  claim every link in chosen { has_source(result, link) or has_target(result, link) }
+  claim every link in chosen {
+    if any other in agreed { are_neighbors(other, link) } {
+      has_source(result, link) and has_target(result, link)
+    }
+  }
+
   var growth = Growth { links: [], sources: Set(), targets: Set() }
   for at, link in agreed {
     invariant growth.links == agreed[..at]
@@ -53,33 +99,114 @@ pub fn Alignment.grow(forward: Alignment, backward: Alignment) -> Alignment {
   }
 
   growth.spread(Set.of(chosen))
-  for link in chosen {
-    invariant every kept in agreed { growth.links.has(kept) }
-    invariant every kept in growth.links { forward.links.has(kept) or backward.links.has(kept) }
-
-    if growth.free_ends(link) == 2 { growth.keep(link) }
+  prove every link in chosen {
+    if any other in agreed { are_neighbors(other, link) } {
+      has_source(growth.links, link) and has_target(growth.links, link)
+    }
   }
 
-  Alignment.of_fitting(forward.source_size, forward.target_size, take growth.links)
+  growth.fill_in(chosen)
+  take growth.links
 }
 
 // Keeps the candidates that are next to a kept link and reach an unlinked token, nearest first.
 // A token never loses a link, so a candidate that's turned down needn't be tried again.
 fn Growth.spread(edit self, take candidates: Set<Link>) {
   claim terminates
-  claim every link in old @links { @links.has(link) }
-  claim every link in @links { (old @links).has(link) or (old candidates).has(link) }
+  claim adds_to(@links, old @links, link => (old candidates).has(link))
+  claim every link in old candidates {
+    if any kept in @links { are_neighbors(kept, link) } {
+      has_source(@links, link) and has_target(@links, link)
+    }
+  }
 
   var next = 0
   while next < @links.size {
     decreases candidates.size + @links.size - next
 
+    // Every neighbor of a link that's been visited has been tried.
+    invariant every done in @links[..next] {
+      every link in candidates { not are_neighbors(done, link) }
+    }
+
     from = @links[next]
-    for (source_step, target_step) in neighbor_steps {
+    spec before = @links
+    spec untried = candidates
+    for step, (source_step, target_step) in neighbor_steps {
+      invariant before.is_prefix_of(@links) and every link in candidates { untried.has(link) }
+
+      // A candidate that's been tried has both of its tokens linked, whether or not it was kept.
+      invariant every link in old candidates {
+        candidates.has(link) or (has_source(@links, link) and has_target(@links, link))
+      }
+
+      invariant every link in candidates {
+        every done in 0..step {
+          link.source != from.source + neighbor_steps[done].0
+            or link.target != from.target + neighbor_steps[done].1
+        }
+      }
+
       neighbor = Link { source: from.source + source_step, target: from.target + target_step }
       if candidates.swap_remove(neighbor) and @free_ends(neighbor) > 0 { @keep(neighbor) }
     }
 
     next += 1
+  }
+}
+
+// Keeps the candidates whose tokens are both unlinked, in order.
+fn Growth.fill_in(edit self, candidates: [Link]) {
+  claim adds_to(@links, old @links, link => candidates.has(link))
+  claim every link in candidates { has_source(@links, link) or has_target(@links, link) }
+
+  for link in candidates {
+    if @free_ends(link) == 2 { @keep(link) }
+  }
+}
+
+// The claims are written in terms of these definitions, which share nothing with the code.
+
+spec fn has_source(links: [Link], link: Link) -> Bool {
+  any other in links { other.source == link.source }
+}
+
+spec fn has_target(links: [Link], link: Link) -> Bool {
+  any other in links { other.target == link.target }
+}
+
+spec fn are_neighbors(a: Link, b: Link) -> Bool {
+  a != b and -1 <= a.source - b.source <= 1 and -1 <= a.target - b.target <= 1
+}
+
+spec fn are_ends_of(links: [Link], sources: Set<Int>, targets: Set<Int>) -> Bool {
+  opaque
+
+  (every at: Int {
+    sources.has(at) == any link in links { link.source == at }
+  })
+    and every at: Int {
+      targets.has(at) == any link in links { link.target == at }
+    }
+}
+
+// The earlier links are all still there, and each new one is a candidate that reaches a token which
+// they didn't.
+spec fn adds_to(links: [Link], earlier: [Link], is_candidate: fn(Link) -> Bool) -> Bool {
+  earlier.is_prefix_of(links) and every link in links[earlier.size..] {
+    is_candidate(link) and not (has_source(earlier, link) and has_target(earlier, link))
+  }
+}
+
+// Sorting the links leaves the same tokens linked.
+proof fn same_ends(links: [Link], sorted: [Link]) {
+  require every link in links { sorted.has(link) }
+
+  claim every link: Link {
+    if has_source(links, link) { has_source(sorted, link) }
+  }
+
+  claim every link: Link {
+    if has_target(links, link) { has_target(sorted, link) }
   }
 }
