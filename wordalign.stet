@@ -179,6 +179,9 @@ pub fn Model.align(self, pair: Pair) -> Alignment {
 
   claim @supports(pair, result)
 
+  // So all that's claimed of growing holds here, and the forward direction goes first.
+  claim result == Alignment.grow(chosen.forward, chosen.backward)
+
   choices = @choices(pair)
   Alignment.grow(choices.forward, choices.backward)
 }

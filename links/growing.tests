@@ -20,6 +20,11 @@ test grown {
   "0-0 0-3", "0-0"                     => "0-0"
   // Of two distant links that compete, the forward one wins.
   "0-4", "0-2"                         => "0-4"
+  // Of two neighbors that compete, one that shares a token wins over a diagonal one.
+  "1-1 1-2 2-4", "1-1 2-2 2-4"         => "1-1 1-2 2-4"
+  "0-4 1-1 1-0", "0-0 0-4 1-1"         => "0-4 1-0 1-1"
+  // Nothing grows from a link that was kept at the end.
+  "3-3 3-4", ""                        => "3-3"
 }
 
 test "growing stays between the two directions, and stops only when it has to" (
@@ -41,6 +46,36 @@ test "growing stays between the two directions, and stops only when it has to" (
       expect linked_ends(kept, link) == 2
     }
   }
+}
+
+test "growing keeps what a plain version of the rule keeps" (a: Sketch, b: Sketch, shared: Sketch) {
+  forward = Sketch { links: a.links + shared.links.first_items(3) }.alignment()
+  backward = Sketch { links: b.links + shared.links.first_items(3) }.alignment()
+  expect Alignment.grow(forward, backward).links == plain_grow(forward.links, backward.links)
+}
+
+// Visits the links in the order that they were kept. Of each one's neighbors, it tries those that
+// share a token before the diagonal ones, and an earlier one of those before a later one.
+fn plain_grow(forward: [Link], backward: [Link]) -> List<Link> {
+  chosen = forward + backward
+  var kept = forward.filter(link => backward.has(link)), at = 0
+  while at < kept.size {
+    from = copy kept[at]
+    neighbors = chosen
+      .filter(link => touches(link, from))
+      .sorted_by(link => (link.source != from.source and link.target != from.target, link))
+    for link in neighbors {
+      if linked_ends(kept, link) < 2 { kept.push(link) }
+    }
+
+    at += 1
+  }
+
+  for link in chosen {
+    if linked_ends(kept, link) == 0 { kept.push(link) }
+  }
+
+  kept.sorted()
 }
 
 fn linked_ends(links: [Link], link: Link) -> Int {
