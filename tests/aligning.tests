@@ -38,6 +38,11 @@ test "a token that's just as likely to be unlinked stays so, however its probabi
   expect train([pair], options).choices(pair).forward.links.is_empty()
 }
 
+test "a partner that's only slightly likelier than staying unlinked is chosen" {
+  pairs = [Pair.of_words("a", "x")]
+  expect "{train(pairs, Options { unlinked_chance: 0.499999999 }).align(pairs[0])}" == "0-0"
+}
+
 test "a model that was trained on nothing links nothing" {
   expect train([]).align(Pair.of_words("the house", "das haus")).links.is_empty()
 }

@@ -1,4 +1,6 @@
-import wordalign { Model, Options, Pair, PositionPreference, Probability, UnlinkedChance, train }
+import wordalign {
+  Model, Options, Pair, PhraseOptions, PositionPreference, Probability, UnlinkedChance, train,
+}
 import ./corpora { Sketches, Word, books, is_close, pairs_of }
 import ./textbook
 
@@ -86,6 +88,19 @@ test "extreme options give probabilities for long and lopsided pairs too" {
 
 test "a probability that's out of range or not a number is refused" {
   expect Probability.of(each(-0.1, 1.1, 0.0 / 0.0)) is none
+}
+
+test "the options' defaults are those that the README gives" {
+  expect Options {} == Options { rounds: 5, unlinked_chance: 0.08, position_preference: 0.0 }
+  expect PhraseOptions {} == PhraseOptions { max_size: 7, allows_unlinked_edges: false }
+}
+
+test "training again gives the same numbers, to the last digit" (sketches: Sketches) {
+  pairs = pairs_of(sketches)
+  options = Options { position_preference: each(0.0, 4.0) }
+  (first, second) = (train(pairs, options), train(pairs, options))
+  expect first.lexicon() == second.lexicon()
+  expect first.phrase_table(pairs) == second.phrase_table(pairs)
 }
 
 test "an option that's out of range or not a number is refused" {
