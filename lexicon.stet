@@ -28,7 +28,9 @@ pub fn Model.entry(self, source: Str, target: Str) -> Entry? {
 // their source and then their target.
 pub fn Model.lexicon(self, min_score: Score = 0.0) -> List<Entry> {
   claim every entry in result {
-    @saw_together(entry.source, entry.target) and entry.score >= min_score
+    @saw_together(entry.source, entry.target)
+      and entry.score >= min_score
+      and @entry(entry.source, entry.target) == entry
   }
 
   claim every a: Text {
@@ -42,7 +44,9 @@ pub fn Model.lexicon(self, min_score: Score = 0.0) -> List<Entry> {
   var entries = List<Entry>()
   for source in 0..@sources.size {
     invariant every entry in entries {
-      @saw_together(entry.source, entry.target) and entry.score >= min_score
+      @saw_together(entry.source, entry.target)
+        and entry.score >= min_score
+        and @entry(entry.source, entry.target) == entry
     }
 
     invariant every a: Text {
@@ -65,7 +69,10 @@ pub fn Model.lexicon(self, min_score: Score = 0.0) -> List<Entry> {
 // Returns the part of the lexicon that's about one source token. It's empty for an unknown one.
 pub fn Model.translations(self, source: Str, min_score: Score = 0.0) -> List<Entry> {
   claim every entry in result {
-    entry.source == source and @saw_together(source, entry.target) and entry.score >= min_score
+    entry.source == source
+      and @saw_together(source, entry.target)
+      and entry.score >= min_score
+      and @entry(source, entry.target) == entry
   }
 
   claim every target: Text {
@@ -83,7 +90,10 @@ fn Model.entries_of(self, source: TokenId, min_score: Score) -> List<Entry> {
 
   spec token = @sources.key_at(source)
   claim every entry in result {
-    entry.source == token and @saw_together(token, entry.target) and entry.score >= min_score
+    entry.source == token
+      and @saw_together(token, entry.target)
+      and entry.score >= min_score
+      and @entry(token, entry.target) == entry
   }
 
   claim every target: Text {

@@ -13,7 +13,9 @@ pub type Alignment {
   pub readonly target_size: Size,
   pub readonly links: List<Link>,
 }
-  claim every link in @links { link.fits(@source_size, @target_size) }
+  claim every link in @links {
+    0 <= link.source < @source_size and 0 <= link.target < @target_size
+  }
   claim every i in 1..@links.size { @links[i - 1] < @links[i] }
 
 pub data LinkOutOfRange { link: Link }
