@@ -23,11 +23,15 @@
 ## Other rules
 - A link that only one direction chose is kept if it's next to a kept link, diagonals included, and
   one of its tokens is still unlinked. At the end, a distant one is kept if both of its tokens are
-  unlinked, and the forward direction's go first.
+  unlinked, and the forward direction's go first. Nothing grows from those. Of a link's neighbors,
+  those that share a token with it are tried before the diagonal ones.
 - If a token has two equally likely partners, it chooses the one at the more similar position, and
   then the earlier one. If it's just as likely to be unlinked, it stays unlinked. Likelihoods
   within one part in 10^10 count as equal, so that rounding doesn't settle a tie.
 - A pair with an empty side is accepted, and teaches that the other side's tokens can go unlinked.
 - An entry's score is the geometric mean of its two probabilities, after each is multiplied by
-  n / (n + 1), where n is how often its given token was seen. Ties are sorted by their tokens.
+  n / (n + 1), where n is how often its given token was seen. Entries whose scores are the same
+  float are sorted by their tokens.
+- Phrases with the same count are ranked by the exact product of their two shares, and then by their
+  tokens.
 - An empty span has no links, so it's unplaced.

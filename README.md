@@ -62,25 +62,46 @@ Positions start at 0, and a span doesn't include its end.
 
 A pair's cost grows with the product of its two lengths, so split documents into sentences. On four
 cores, 100,000 pairs of about 20 tokens a side take about 5 s to train, 6 s to align, and 14 s for
-a phrase table, in 1.4 GB. A model can't be saved, but training again gives the same one.
+a table of the phrases that were seen 20 times, in 1.4 GB. A table of all their phrases takes about
+twice as long, in 4 GB. A model can't be saved, but training again gives the same one.
 
 ## What's proved
-- The final alignment has every link that both directions chose, and none that neither chose.
-- An extracted phrase pair has a link inside it and none that leads outside it, and is within the
-  size limit.
-- A span is reported as unplaced exactly when it has no links. Any other is carried to the shortest
-  span that has all of its links, and is called entangled exactly when that has other links too.
+Each of these is about calls that return. The package as a whole isn't proved never to panic.
+- **Choices.** In each direction, a token chooses at most one partner. Which one is only tested.
+- **Tokens that never shared a training pair** are never chosen, linked or listed in the lexicon.
+- **Growing.** The final alignment has every link that both directions chose, and none that neither
+  chose. A chosen link is left out only if one of its tokens has another link, or if it's next to
+  an agreed link, only if both have. A link that one direction chose never joins two tokens that
+  both have agreed links. `align_all` gives what `align` does for each pair, in order.
+- **The lexicon.** Two tokens have an entry exactly when they shared a training pair. `lexicon` and
+  `translations` list just the entries that reach the minimum score, best first, with ties in the
+  order of their tokens. The numbers in an entry are only tested.
+- **A pair's phrases** are exactly those that have a link inside and none leading outside, as far as
+  the options allow. Each comes once, in order.
+- **The phrase table** has exactly the phrases of its pairs' alignments that reach the minimum
+  count, once each. Their counts and shares are right, the shares are from 0 to 1, and they're
+  ordered by count, then by exact consistency, and then by their tokens.
+- **Spans.** One that's in range is reported as unplaced exactly when it has no links. Any other is
+  carried to the shortest span that has all of its links, and is called entangled exactly when that
+  has other links too.
 - No link, phrase or carried span points outside its pair.
 
+## What's checked at run time
+- Training checks that each probability that it stores is a number from 0 to 1, and would panic if
+  one weren't. No input is known to cause that. It's proved that a score made from two such numbers
+  is from 0 to 1 too.
+- The options' ranges and `min_score`'s, and that `Alignment.grow` is given two alignments of the
+  same size. A mistake there panics, so check a number from outside first, with
+  `PositionPreference.of`, `UnlinkedChance.of` or `Score.of`.
+
 ## What's only tested
-- The probabilities and each direction's choices, against a plain textbook version.
-- That tokens never seen together aren't linked or listed, and that training repeats exactly.
-- Which of the links that only one direction chose are kept.
-- That no phrase pair is missed, against trying every two spans.
-- The lexicon's scores and order, and the phrase table's tokens, counts and order.
+- The probabilities, and which partner each token chooses, ties included, against a plain textbook
+  version. The proofs would also hold of a model that chose no links at all.
+- That training passes its run-time check with extreme options, and that a token's probabilities add
+  up to 1.
+- That the same pairs and options give the same links and numbers again.
+- The rest of the rule for links that only one direction chose, such as which of two rivals is kept,
+  against a plain version.
+- The formula for an entry's score, and that no entry is listed twice.
 - Accuracy at size. On a made-up corpus with known links, test/large.stet expects 99% of them to be
   found, and 99% of those that are found to be true. Real text is harder.
-
-The options' ranges are checked at run time, and so is that `Alignment.grow` is given two alignments
-of the same size. A mistake there panics, so check a number from outside first, with
-`PositionPreference.of` or `UnlinkedChance.of`.
