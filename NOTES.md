@@ -7,6 +7,8 @@
   order of billing codes means nothing.
 - **Where does a span go if its links are scattered?** To the shortest span that covers them all. If
   that has a link back to a token outside the marked span, the answer says so.
+- **When are two lexicon entries tied?** When their reported scores are equal, so that the list is
+  always in order of score. Two that would be equal but for rounding go by their last digits.
 - **Should a model be saved?** The spec doesn't ask for it, so there's no format for one.
 
 ## Rules that must always hold
@@ -30,8 +32,7 @@
   within one part in 10^10 count as equal, so that rounding doesn't settle a tie.
 - A pair with an empty side is accepted, and teaches that the other side's tokens can go unlinked.
 - An entry's score is the geometric mean of its two probabilities, after each is multiplied by
-  n / (n + 1), where n is how often its given token was seen. Entries whose scores are the same
-  float are sorted by their tokens.
+  n / (n + 1), where n is how often its given token was seen. Ties are sorted by their tokens.
 - Phrases with the same count are ranked by the exact product of their two shares, and then by their
   tokens.
 - An empty span has no links, so it's unplaced.
