@@ -19,6 +19,27 @@ test "one stray pair ranks below a translation that's usual but not certain" {
   expect shown(train(pairs).lexicon()) == "xray=X20 typo=Z99 xray=X21"
 }
 
+test "one stray pair scores no more than a half, however often its tokens were seen" {
+  (stray, others) = each(
+    // They're repeated within the pair.
+    (Pair.of_words("ha ha ha ha ha ha", "ja ja ja ja ja ja"), List<Pair>()),
+    // They're usually across from nothing.
+    (
+      Pair.of_words("note", "FEE"),
+      List.filled(50, Pair.of_words("note", "")) + List.filled(50, Pair.of_words("", "FEE")),
+    ),
+    // One is a filler, beside words that account for their codes.
+    (
+      Pair.of_words("routine", "Z99"),
+      List.filled_by(20, at => Pair.of_words("item{at}", "C{at}"))
+        + List.filled_by(20, at => Pair.of_words("routine item{at}", "C{at}")),
+    ),
+  )
+
+  entry = train(others + [stray]).entry(stray.source[0], stray.target[0])
+  expect entry is some(found) and found.score <= 0.5
+}
+
 test "an unknown token has no translations, and an empty model no lexicon" {
   expect train(books()).translations("das").is_empty()
   expect train([]).lexicon().is_empty()
