@@ -40,6 +40,16 @@ test "one stray pair scores no more than a half, however often its tokens were s
   expect entry is some(found) and found.score <= 0.5
 }
 
+// The limit is 1/2 for one pair, 2/3 for two, and so on.
+test "no entry scores more than the number of pairs behind it allows" (sketches: Sketches) {
+  pairs = pairs_of(sketches)
+  options = Options { rounds: each(0, 5, 50), position_preference: each(0.0, 4.0) }
+  for entry in train(pairs, options).lexicon() {
+    shared = pairs.count(pair => pair.source.has(entry.source) and pair.target.has(entry.target))
+    expect entry.score <= F64(shared) / F64(shared + 1)
+  }
+}
+
 test "an unknown token has no translations, and an empty model no lexicon" {
   expect train(books()).translations("das").is_empty()
   expect train([]).lexicon().is_empty()
