@@ -31,8 +31,9 @@
   then the earlier one. If it's just as likely to be unlinked, it stays unlinked. Likelihoods
   within one part in 10^10 count as equal, so that rounding doesn't settle a tie.
 - A pair with an empty side is accepted, and teaches that the other side's tokens can go unlinked.
-- An entry's score is the geometric mean of its two probabilities, after each is multiplied by
-  n / (n + 1), where n is how often its given token was seen. Ties are sorted by their tokens.
+- An entry's score is the geometric mean of its two probabilities, times n / (n + 1), where n is how
+  many training pairs had both tokens. So one stray pair scores at most 0.5. Ties are sorted by
+  their tokens.
 - Phrases with the same count are ranked by the exact product of their two shares, and then by their
   tokens.
 - An empty span has no links, so it's unplaced.

@@ -42,7 +42,7 @@ Positions start at 0, and a span doesn't include its end.
 | Call | What it returns |
 |-|-|
 | `train(pairs, options)` | A model, trained in both directions. |
-| `model.lexicon(min_score)` | The tokens that were seen together, best first. Each entry has its probability in each direction, and a score from 0 to 1 that's high if both agree and the tokens aren't rare. |
+| `model.lexicon(min_score)` | The tokens that were seen together, best first. Each entry has its probability in each direction, and a score from 0 to 1 that's high if both agree and the tokens shared many pairs. One shared pair scores at most 0.5. |
 | `model.translations(source, min_score)`, `model.entry(source, target)` | The entries for one source token, or a single entry. |
 | `model.align(pair)`, `model.align_all(pairs)` | The links of a pair, which may be a new one. Tokens may stay unlinked, and unknown ones always do. |
 | `model.choices(pair)` | The links that each direction chose, before they were combined. |

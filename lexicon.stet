@@ -11,8 +11,8 @@ pub data Entry {
   // The probability of the target given the source, and of the source given the target.
   forward: Probability,
   backward: Probability,
-  // The geometric mean of the two, each discounted if its token is rare. So it's high only if both
-  // directions agree, and one stray pair can't score above 0.5.
+  // The geometric mean of the two, discounted if the tokens shared few pairs. So it's high only if
+  // both directions agree, and one stray pair can't score above 0.5.
   score: Score,
 }
 
@@ -105,12 +105,11 @@ fn Model.entries_of(self, source: TokenId, min_score: Score) -> List<Entry> {
 
 // Most entries score too low to be wanted, so their tokens aren't copied until that's been tested.
 fn Model.entry_by_ids(self, source: TokenId, target: TokenId, min_score: Score) -> Entry? {
-  forward = try @forward.chance(source, target)
+  row = @forward.rows[source]
+  at = try row.position(target)
+  forward = row.chances[at]
   backward = @backward.chance(target, source) else panic("both directions saw the same pairs")
-  score = geometric_mean(
-    trusted(forward, @sources.value_at(source)),
-    trusted(backward, @targets.value_at(target)),
-  )
+  score = score_of(forward, backward, row.shared_pairs[at])
   if score < min_score { return none }
   Entry {
     source: @sources.key_at(source),
@@ -121,18 +120,13 @@ fn Model.entry_by_ids(self, source: TokenId, target: TokenId, min_score: Score) 
   }
 }
 
-// Discounts a token's probabilities as if it had been seen once more, with some other translation.
-// Otherwise the top of a real lexicon is all words that were seen once, in a pair of their own.
-fn trusted(chance: Probability, times_seen: Size) -> Probability {
+// Discounts an entry as if there had been one more pair, which spoke against it. Otherwise the top
+// of a real lexicon is all words that met once. How often each token was seen is no guide, since
+// its other appearances may say nothing about this entry.
+fn score_of(forward: Probability, backward: Probability, shared_pairs: Size) -> Score {
   claim never panics
 
-  chance * probability.share(times_seen, times_seen + 1)
-}
-
-fn geometric_mean(a: Probability, b: Probability) -> Score {
-  claim never panics
-
-  (a * b).sqrt()
+  (forward * backward).sqrt() * probability.share(shared_pairs, shared_pairs + 1)
 }
 
 fn ranked(take entries: List<Entry>) -> List<Entry> {

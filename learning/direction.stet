@@ -6,9 +6,14 @@ import ./positions
 import ./probability { Probability }
 import ./side { TokenId }
 
-// The tokens that were seen across from one token, in ascending order, and the probability that it
-// gives each. No other token has any.
-pub data Row { tokens: List<TokenId>, chances: List<Probability> }
+// The tokens that were seen across from one token, in ascending order, the probability that it
+// gives each, and how many pairs it shared with each. No other token has any probability.
+pub data Row { tokens: List<TokenId>, chances: List<Probability>, shared_pairs: List<u32> }
+
+pub fn Row.position(self, token: TokenId) -> Int? {
+  at = @tokens.partition_point(other => other < token)
+  if @tokens.get(at) == token { at } else { none }
+}
 
 pub data Direction {
   // A row for each "from" token.
@@ -38,8 +43,7 @@ pub fn Direction.chance(self, from: TokenId, to: TokenId) -> Probability? {
   claim if @is_sorted() and @lists(from, to) { result is not none }
 
   row = @rows[from]
-  at = row.tokens.partition_point(token => token < to)
-  if row.tokens.get(at) == to { row.chances[at] } else { none }
+  row.chances[try row.position(to)]
 }
 
 // Returns, for each "to" token of a pair, the position of the "from" token that it most likely came

@@ -3,11 +3,11 @@
 // A token's position in its side's vocabulary.
 pub type TokenId = u32
 
-// The distinct tokens, in the order that they first appeared, and how many times each did.
-pub type Vocabulary = Map<Text, Size>
+// The distinct tokens, in the order that they first appeared.
+pub type Vocabulary = Set<Text>
 
 pub type Side {
-  pub readonly vocabulary: Vocabulary = Map(),
+  pub readonly vocabulary: Vocabulary = Set(),
   // All of the sequences, end to end.
   pub readonly ids: List<TokenId> = [],
   // Where each sequence starts and ends in ids.
@@ -40,8 +40,8 @@ pub fn Side.add(edit self, sequence: [Text]) {
   for at, token in sequence {
     invariant @ids.size == start + at and @ids[..start] == old @ids
 
-    id = @vocabulary.position_or_insert(token, 0)
-    @vocabulary.value_at(id) += 1
+    id = @vocabulary.position(token) else @vocabulary.size
+    if id == @vocabulary.size { @vocabulary.add(token) }
     @ids.push(u32(id))
   }
 

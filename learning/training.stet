@@ -75,6 +75,14 @@ fn Evidence.gather(from: Side, to: Side, options: Options) -> Evidence {
   Evidence { occurrences, tokens: to.ids, places, priors, to_vocabulary_size: to.vocabulary.size }
 }
 
+// Counts the pairs in which a "to" token is across from one "from" token. A pair is known by where
+// its "to" tokens start, and counts once, however often either token is repeated in it.
+type PairCounter { count: u32 = 0, last_start: Int = -1 }
+
+fn PairCounter.add(edit self, occurrence: Occurrence) {
+  if replace(edit @last_start, occurrence.start) != occurrence.start { @count += 1 }
+}
+
 // Gives the same probability to every two tokens that occur together.
 fn Evidence.uniform_start(self) -> Direction {
   claim result.rows.size == @occurrences.size and result.is_sorted()
@@ -85,6 +93,7 @@ fn Evidence.uniform_start(self) -> Direction {
   // With no "to" tokens, nothing gets this.
   chance = probability.share(1, max(@to_vocabulary_size, 1))
   var rows = List<Row>(), last_row = List.filled(@to_vocabulary_size, -1)
+  var counters = List.filled(@to_vocabulary_size, PairCounter {})
   for row, occurrences in @occurrences {
     var tokens = List<TokenId>()
     for count, occurrence in occurrences {
@@ -99,11 +108,13 @@ fn Evidence.uniform_start(self) -> Direction {
 
       for token in @tokens[occurrence.start..occurrence.end] {
         if replace(edit last_row[token], row) != row { tokens.push(token) }
+        counters[token].add(occurrence)
       }
     }
 
     tokens.sort_by_int(token => Int(token))
-    rows.push(Row { chances: List.filled(tokens.size, chance), tokens })
+    shared_pairs = tokens.map(token => replace(edit counters[token], PairCounter {}).count)
+    rows.push(Row { chances: List.filled(tokens.size, chance), shared_pairs, tokens })
   }
 
   Direction { rows, unlinked: List.filled(@to_vocabulary_size, chance) }

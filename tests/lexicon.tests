@@ -5,6 +5,10 @@ fn shown(entries: [Entry]) -> Text {
   entries.map(entry => "{entry.source}={entry.target}").join(" ")
 }
 
+fn shared_pairs(pairs: [Pair], entry: Entry) -> Int {
+  pairs.count(pair => pair.source.has(entry.source) and pair.target.has(entry.target))
+}
+
 test "the right translations come first" {
   model = train(books())
   expect Set.of(model.lexicon(min_score: 0.3).map(entry => shown([entry])))
@@ -45,7 +49,7 @@ test "no entry scores more than the number of pairs behind it allows" (sketches:
   pairs = pairs_of(sketches)
   options = Options { rounds: each(0, 5, 50), position_preference: each(0.0, 4.0) }
   for entry in train(pairs, options).lexicon() {
-    shared = pairs.count(pair => pair.source.has(entry.source) and pair.target.has(entry.target))
+    shared = shared_pairs(pairs, entry)
     expect entry.score <= F64(shared) / F64(shared + 1)
   }
 }
@@ -66,10 +70,8 @@ test "the lexicon ranks all of the tokens that were seen together, once each" (s
   lexicon = model.lexicon()
   expect lexicon.is_sorted_by(entry => -entry.score)
   for entry in lexicon {
-    sources = F64(pairs.flat_map(pair => pair.source).count(token => token == entry.source))
-    targets = F64(pairs.flat_map(pair => pair.target).count(token => token == entry.target))
-    discount = sources / (sources + 1.0) * targets / (targets + 1.0)
-    expect is_close(entry.score * entry.score, entry.forward * entry.backward * discount)
+    discount = 1.0 - 1.0 / F64(shared_pairs(pairs, entry) + 1)
+    expect is_close(entry.score, (entry.forward * entry.backward).sqrt() * discount)
   }
 
   expect model.lexicon(min_score: 0.3) == lexicon.filter(entry => entry.score >= 0.3)
