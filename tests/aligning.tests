@@ -31,6 +31,14 @@ test "a tie is settled by position, however its probabilities round" {
   expect "{train([pair]).choices(pair).forward}" == "0-0 1-1 1-2 2-3 3-4"
 }
 
+// Rounding errors build up over the copies, and then over the rounds.
+test "a tie is settled by position, however often its pair was seen" {
+  set_time_limit(120s)
+  pair = Pair.of_words("a a a b", "w x y z z")
+  model = train(List.filled(300_000, pair), Options { rounds: 20 })
+  expect "{model.choices(pair).forward}" == "0-0 1-1 1-2 2-3 3-4"
+}
+
 test "a token that's just as likely to be unlinked stays so, however its probabilities round" {
   size = each(1..20)
   pair = Pair { source: List.filled_by(size, at => "s{at}"), target: ["x", "y", "z"] }
