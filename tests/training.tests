@@ -103,6 +103,31 @@ test "training again gives the same numbers, to the last digit" (sketches: Sketc
   expect first.phrase_table(pairs) == second.phrase_table(pairs)
 }
 
+// A thousandth of the width of a tie. An error that grew with the corpus would exceed this in a few
+// thousand pairs, long before it changed a link.
+fn is_all_but_exact(a: F64, b: F64) -> Bool { (a - b).abs() <= 1e-13 * max(a, b) }
+
+test "repeating a corpus changes none of its probabilities or links" (sketches: Sketches) {
+  set_time_limit(120s)
+  pairs = pairs_of(sketches)
+  options = Options { position_preference: each(0.0, 4.0) }
+  once = train(pairs, options)
+  repeated = train(pairs.flat_map(pair => List.filled(3000, pair)), options)
+  for entry in once.lexicon() {
+    other = repeated.entry(entry.source, entry.target) else panic("both saw the same tokens")
+    expect is_all_but_exact(entry.forward, other.forward)
+    expect is_all_but_exact(entry.backward, other.backward)
+  }
+
+  expect repeated.align_all(pairs) == once.align_all(pairs)
+}
+
+test "tokens that are equally likely stay so, however many there are" {
+  count = 50_000
+  model = train(List.filled_by(count, at => Pair.of_words("a a a b", "x{at}")))
+  for entry in model.lexicon() { expect is_all_but_exact(entry.forward, 1.0 / F64(count)) }
+}
+
 test "an option that's out of range or not a number is refused" {
   expect UnlinkedChance.of(each(-0.1, 1.0, 0.0 / 0.0)) is none
   expect PositionPreference.of(each(-1.0, 100.5, 0.0 / 0.0)) is none
