@@ -5,11 +5,13 @@
 // the table a row at a time instead, and visits the pairs where that row's token occurs. The row is
 // spread out in a list that's indexed by token, so nothing has to be searched for.
 
+import math
 import ./direction { Direction, Row }
 import ./options { Options }
 import ./positions { Place, Prior }
 import ./probability { Probability }
 import ./side { Side, TokenId }
+import ./sum { Sum }
 
 // One appearance of a "from" token. The "to" tokens across from it are those in start..end.
 data Occurrence { place: Place, start: Size, end: Size }
@@ -128,20 +130,20 @@ fn Evidence.reestimate(self, edit direction: Direction) {
   // A link's share of a token is the link's probability, times its weight, times that token's
   // scale.
   var scales = @summed_chances(direction.rows)
-  var unlinked_shares = List.filled(@to_vocabulary_size, 0.0)
+  var unlinked_shares = List.filled(@to_vocabulary_size, Sum.new())
   for at, token in @tokens {
     unlinked = @priors[at].unlinked * direction.unlinked[token]
     likelihood = @priors[at].linked * scales[at] + unlinked
-    unlinked_shares[token] += unlinked / likelihood
+    unlinked_shares[token].add(unlinked / likelihood)
     scales[at] = @priors[at].linked / likelihood
   }
 
-  direction.unlinked = normalized(unlinked_shares)
+  direction.unlinked = normalized(unlinked_shares.map(sum => sum.value()))
   @rescale(edit direction.rows, scales)
 }
 
 // For each token in the "to" side's sequences, adds up its weighted probabilities from the tokens
-// across from it.
+// across from it. Those are only one pair's, so plain sums will do.
 fn Evidence.summed_chances(self, rows: [Row]) -> List<F64> {
   var sums = List.filled(@tokens.size, 0.0), chances = List.filled(@to_vocabulary_size, 0.0)
   for id, row in rows {
@@ -161,17 +163,17 @@ fn Evidence.summed_chances(self, rows: [Row]) -> List<F64> {
 fn Evidence.rescale(self, edit rows: [Row], scales: [F64]) {
   claim have_same_tokens(rows, old rows)
 
-  var sums = List.filled(@to_vocabulary_size, 0.0)
+  var sums = List.filled(@to_vocabulary_size, Sum.new())
   for id, edit row in rows {
     for occurrence in @occurrences[id] {
       for at in occurrence.start..occurrence.end {
-        sums[@tokens[at]] += scales[at] * occurrence.place.weight(@places[at])
+        sums[@tokens[at]].add(scales[at] * occurrence.place.weight(@places[at]))
       }
     }
 
     var shares = List.filled(row.tokens.size, 0.0)
     for at, token in row.tokens {
-      shares[at] = row.chances[at] * replace(edit sums[token], 0.0)
+      shares[at] = row.chances[at] * replace(edit sums[token], Sum.new()).value()
     }
 
     row.chances = normalized(shares)
@@ -182,7 +184,7 @@ fn Evidence.rescale(self, edit rows: [Row], scales: [F64]) {
 // shares are finite and not negative, so each result is checked here, where a NaN would first be
 // stored. Later it would only leave tokens unlinked, and nobody would notice.
 fn normalized(shares: [F64]) -> List<Probability> {
-  total = shares.sum()
+  total = math.exact_sum(shares)
   shares.map(share => Probability(if total == 0.0 { share } else { share / total }))
 }
 
