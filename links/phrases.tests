@@ -30,6 +30,12 @@ test "the textbook's example has 24 phrase pairs" {
     == 24
 }
 
+test "all the phrases of a long pair are found in good time" {
+  size = 2000
+  alignment = Alignment.new(size, size, List.filled_by(size, at => Link { source: at, target: at }))
+  expect alignment.phrases(PhraseOptions { max_size: size }).size == size * (size + 1) / 2
+}
+
 test "the phrases are those that trying every two spans finds" (
   sketch: Sketch,
   count: Position,
