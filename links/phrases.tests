@@ -36,6 +36,51 @@ test "all the phrases of a long pair are found in good time" {
   expect alignment.phrases(PhraseOptions { max_size: size }).size == size * (size + 1) / 2
 }
 
+type Shape = straight | reversed | spaced | all_to_one | one_to_all
+
+fn shaped(shape: Shape, size: Size) -> Alignment {
+  links = List.filled_by(size, at => match shape {
+    :straight => Link { source: at, target: at }
+    :reversed => Link { source: at, target: size - 1 - at }
+    // One link in the middle of each ten tokens.
+    :spaced => Link { source: at / 10 * 10 + 5, target: at / 10 * 10 + 5 }
+    :all_to_one => Link { source: at, target: 0 }
+    :one_to_all => Link { source: 0, target: at }
+  })
+
+  Alignment.new(size, size, links)
+}
+
+// These two rely on a test's limit on its steps, which is the same on any machine. Reading all of
+// the links for each span or for each phrase would exceed it.
+test "short phrases cost little for each token, however the links lie" {
+  size = 200_000
+  (shape, with_linked_edges, with_any_edges) = each(
+    (Shape.straight, 2 * size - 1, 2 * size - 1),
+    (Shape.reversed, 2 * size - 1, 2 * size - 1),
+    (Shape.spaced, size / 10, 9 * size / 10),
+    (Shape.all_to_one, 0, 0),
+    (Shape.one_to_all, 0, 0),
+  )
+
+  alignment = shaped(shape, size)
+  expect alignment.phrases(PhraseOptions { max_size: 2 }).size == with_linked_edges
+  expect alignment.phrases(PhraseOptions { max_size: 2, allows_unlinked_edges: true }).size
+    == with_any_edges
+}
+
+test "phrases of any size cost little for each span, however the links lie" {
+  size = 3000
+  (shape, count) = each(
+    (Shape.reversed, size * (size + 1) / 2),
+    (Shape.spaced, size / 10 * (size / 10 + 1) / 2),
+    (Shape.all_to_one, 1),
+    (Shape.one_to_all, 1),
+  )
+
+  expect shaped(shape, size).phrases(PhraseOptions { max_size: size }).size == count
+}
+
 test "the phrases are those that trying every two spans finds" (
   sketch: Sketch,
   count: Position,
