@@ -1,6 +1,6 @@
 // The links within one pair. Everything here works on positions, and never sees a token.
 
-part growing, spans, phrases
+part growing, spans, windows, phrases
 
 // Joins a source token to a target token, by their positions, which start at 0.
 pub data Link { source: Int, target: Int }

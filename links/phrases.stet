@@ -24,8 +24,12 @@ pub fn Alignment.phrases(self, options: PhraseOptions = PhraseOptions {}) -> Lis
 
   claim is_ascending(result)
 
+  back = @flipped()
+  source_covers = @token_covers()
+  target_covers = back.token_covers()
   var found = List<PhrasePair>()
   for start in 0..@source_size {
+    var source = Window {}, target = Window {}
     for end in start + 1..min(start + options.max_size, @source_size) + 1 {
       invariant every pair in found {
         @is_wanted(pair, options) and (pair.source.start, pair.source.end) < (start, end)
@@ -37,15 +41,23 @@ pub fn Alignment.phrases(self, options: PhraseOptions = PhraseOptions {}) -> Lis
         }
       }
 
-      source = Span { start, end }
-      target = @cover(source) else continue
-      if target.end - target.start > options.max_size { break }
-      if not @leads_back_inside(source, target) { continue }
+      // The target's window follows the source's cover, which only ever widens.
+      invariant source.cover is none or source.cover == target.span
+      invariant source.cover is not none or target.span.start == target.span.end
 
+      @widen(edit source, Span { start, end }, source_covers)
+      cover = source.cover else continue
+      if cover.end - cover.start > options.max_size { break }
+
+      // No link of the cover may lead back outside the source's span.
+      back.widen(edit target, cover, target_covers)
+      if target.cover is some(reach) and (reach.start < start or reach.end > end) { continue }
+
+      pair = PhrasePair { source: source.span, target: cover }
       if options.allows_unlinked_edges {
-        found.append(@widenings(PhrasePair { source, target }, options.max_size))
-      } else if @links_source(start) and @links_source(end - 1) {
-        found.push(PhrasePair { source, target })
+        found.append(@widenings(pair, options.max_size, target_covers))
+      } else if source_covers[start] is not none and source_covers[end - 1] is not none {
+        found.push(pair)
       }
     }
   }
@@ -53,14 +65,16 @@ pub fn Alignment.phrases(self, options: PhraseOptions = PhraseOptions {}) -> Lis
   found
 }
 
-fn Alignment.links_source(self, position: Int) -> Bool {
-  @links.any(link => link.source == position)
-}
-
 // Returns a phrase pair, and each way to extend its target over the unlinked tokens beside it.
-fn Alignment.widenings(self, pair: PhrasePair, max_size: Size) -> List<PhrasePair> {
+fn Alignment.widenings(
+  self,
+  pair: PhrasePair,
+  max_size: Size,
+  target_covers: [Span?],
+) -> List<PhrasePair> {
   proved require @is_phrase(pair, max_size)
   proved require @is_cover(pair.source, pair.target)
+  proved require @marks_linked_targets(target_covers)
 
   claim every wider in result { @is_phrase(wider, max_size) and wider.source == pair.source }
   claim every wider: PhrasePair {
@@ -69,9 +83,9 @@ fn Alignment.widenings(self, pair: PhrasePair, max_size: Size) -> List<PhrasePai
 
   claim is_ascending(result)
 
-  room = @room_around(pair.target)
+  room = @room_around(pair.target, max_size, target_covers)
   var found = List<PhrasePair>()
-  for start in max(room.start, pair.target.end - max_size)..pair.target.start + 1 {
+  for start in room.start..pair.target.start + 1 {
     invariant every wider: PhrasePair {
       if @is_phrase(wider, max_size)
           and wider.source == pair.source
@@ -104,28 +118,36 @@ fn Alignment.widenings(self, pair: PhrasePair, max_size: Size) -> List<PhrasePai
   found
 }
 
-// Extends a span of the target each way, up to the nearest linked token.
-fn Alignment.room_around(self, target: Span) -> Span {
-  claim 0 <= result.start and result.end <= @target_size
+// Extends a span of the target each way, up to the nearest linked token, or as far as a phrase that
+// has the span could reach.
+fn Alignment.room_around(self, target: Span, max_size: Size, target_covers: [Span?]) -> Span {
+  proved require 0 <= target.start < target.end <= min(@target_size, target.start + max_size)
+  proved require @marks_linked_targets(target_covers)
+
+  claim max(0, target.end - max_size) <= result.start and result.end <= @target_size
   claim every link in @links {
     if lies_in(link.target, result) { lies_in(link.target, target) }
   }
 
   // It goes as far as it can.
-  claim result.start == 0 or any link in @links {
+  claim result.start == max(0, target.end - max_size) or any link in @links {
     link.target == result.start - 1 and link.target < target.start
   }
 
-  claim result.end == @target_size
+  claim result.end == min(@target_size, target.start + max_size)
     or any link in @links { link.target == result.end and link.target >= target.end }
 
-  var start = 0, end = Int(@target_size)
-  for link in @links {
-    if link.target < target.start { start = max(start, link.target + 1) }
-    if link.target >= target.end { end = min(end, link.target) }
-  }
-
+  var start = target.start, end = target.end
+  while start > max(0, target.end - max_size) and target_covers[start - 1] is none { start -= 1 }
+  while end < min(@target_size, target.start + max_size) and target_covers[end] is none { end += 1 }
   Span { start, end }
+}
+
+// Each target token has a cover exactly if it has a link.
+spec fn Alignment.marks_linked_targets(self, covers: [Span?]) -> Bool {
+  covers.size == @target_size and every at, cover in covers {
+    (cover is not none) == any link in @links { link.target == at }
+  }
 }
 
 // Both spans are within their sides and the limit, a link joins them, and none leads outside.

@@ -44,10 +44,7 @@ pub fn Alignment.carry(self, span: Span) -> Placement fails SpanOutOfRange {
 
 // Returns the shortest span of the target that has all of a source span's links, if it has any.
 fn Alignment.cover(self, source: Span) -> Span? {
-  claim match result {
-    some(target) => @is_cover(source, target)
-    none => every link in @links { not lies_in(link.source, source) }
-  }
+  claim @has_cover(source, result)
 
   var first = @target_size, last = -1
   for at, link in @links {
@@ -90,6 +87,14 @@ pub spec fn Alignment.is_cover(self, source: Span, target: Span) -> Bool {
     and (any link in @links {
       lies_in(link.source, source) and link.target == target.end - 1
     })
+}
+
+// It's the span's cover, or none if the span has no links.
+spec fn Alignment.has_cover(self, source: Span, found: Span?) -> Bool {
+  match found {
+    some(target) => @is_cover(source, target)
+    none => every link in @links { not lies_in(link.source, source) }
+  }
 }
 
 // No link leads from inside either span to outside the other.
