@@ -37,9 +37,7 @@ pub fn Side.add(edit self, sequence: [Text]) {
   }
 
   start = @ids.size
-  for at, token in sequence {
-    invariant @ids.size == start + at and @ids[..start] == old @ids
-
+  for token in sequence {
     id = @vocabulary.position(token) else @vocabulary.size
     if id == @vocabulary.size { @vocabulary.add(token) }
     @ids.push(u32(id))

@@ -48,6 +48,7 @@ fn Alignment.cover(self, source: Span) -> Span? {
 
   var first = @target_size, last = -1
   for at, link in @links {
+    // The ends stay crossed until a link is found.
     invariant if last < 0 { first == @target_size } else { 0 <= first <= last < @target_size }
     invariant every done in @links[..at] {
       if lies_in(done.source, source) { first <= done.target <= last }

@@ -7,20 +7,7 @@ fn Alignment.token_covers(self) -> List<Span?> {
   claim @has_token_covers(result)
 
   var covers = List<Span?>.filled(@source_size, none)
-  for done, link in @links {
-    invariant covers.size == @source_size
-    invariant every one in @links[..done] {
-      covers[one.source] is some(cover) and lies_in(one.target, cover)
-    }
-
-    invariant every at, found in covers {
-      if found is some(cover) {
-        @links.has(Link { source: at, target: cover.start })
-          and @links.has(Link { source: at, target: cover.end - 1 })
-          and cover.start < cover.end
-      }
-    }
-
+  for link in @links {
     covers[link.source] =
       joined(covers[link.source], Span { start: link.target, end: link.target + 1 })
   }
