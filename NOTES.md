@@ -8,7 +8,15 @@
 - **Where does a span go if its links are scattered?** To the shortest span that covers them all. If
   that has a link back to a token outside the marked span, the answer says so.
 - **When are two lexicon entries tied?** When their reported scores are equal, so that the list is
-  always in order of score. Two that would be equal but for rounding go by their last digits.
+  always in order of score. Two that would be equal but for rounding go by their last digits, which
+  can depend on the order of the pairs. With a position preference of 4, "a" / "z y x" lists y, z
+  and then x. Rounding the scores would make that rare, but a score of 1/3 would then miss a minimum
+  of 1/3.
+- **Should a long pair be as well linked as a short one?** `unlinked_chance` is the same at any
+  length, while the chance of each link is shared among the tokens, so common words go unlinked in
+  long pairs. On a word-for-word corpus, the defaults find every link in pairs of 20 tokens, 85% at
+  50 and 71% at 100. That's the usual model, and we keep it. The alternative is to lower the chance
+  as a pair gets longer, which would change most answers.
 - **Should a model be saved?** The spec doesn't ask for it, so there's no format for one.
 
 ## Rules that must always hold

@@ -56,14 +56,15 @@ Positions start at 0, and a span doesn't include its end.
 |-|-|-|
 | `Options.rounds` | 5 | How many times the probabilities are re-estimated. |
 | `Options.position_preference` | 0 | From 0 to 100. Try 4 for languages with a similar word order. |
-| `Options.unlinked_chance` | 0.08 | From 0 to below 1. Raise it if many tokens are fillers, as in item descriptions. |
+| `Options.unlinked_chance` | 0.08 | From 0 to below 1. Raise it if many tokens are fillers, as in item descriptions. Lower it for pairs of more than about 20 tokens, or their commonest words go unlinked. |
 | `PhraseOptions.max_size` | 7 | The most tokens on either side of a phrase. |
 | `PhraseOptions.allows_unlinked_edges` | false | Whether a phrase may begin or end with an unlinked token. |
 
 A pair's cost grows with the product of its two lengths, so split documents into sentences. On four
-cores, 100,000 pairs of about 20 tokens a side take about 5 s to train, 6 s to align, and 14 s for
-a table of the phrases that were seen 20 times, in 1.4 GB. A table of all their phrases takes about
-twice as long, in 4 GB. A model can't be saved, but training again gives the same one.
+cores, 100,000 pairs of about 20 tokens a side take about 5 s to train, 6 s to align, and 14 s for a
+table of the phrases that were seen 20 times, in 1.5 GB. A table of all their phrases takes about
+twice as long, in 4 GB. A table reads every token of every phrase, so keep `max_size` small for long
+pairs. A model can't be saved, but training again gives the same one.
 
 ## What's proved
 Each of these is about calls that return. The package as a whole isn't proved never to panic.
@@ -74,8 +75,8 @@ Each of these is about calls that return. The package as a whole isn't proved ne
   an agreed link, only if both have. A link that one direction chose never joins two tokens that
   both have agreed links. `align_all` gives what `align` does for each pair, in order.
 - **The lexicon.** Two tokens have an entry exactly when they shared a training pair. `lexicon` and
-  `translations` list just the entries that reach the minimum score, best first, with ties in the
-  order of their tokens. The numbers in an entry are only tested.
+  `translations` list just the entries that reach the minimum score, best first, with exactly
+  equal scores in the order of their tokens. The numbers in an entry are only tested.
 - **A pair's phrases** are exactly those that have a link inside and none leading outside, as far as
   the options allow. Each comes once, in order.
 - **The phrase table** has exactly the phrases of its pairs' alignments that reach the minimum
@@ -99,9 +100,12 @@ Each of these is about calls that return. The package as a whole isn't proved ne
   version. The proofs would also hold of a model that chose no links at all.
 - That training passes its run-time check with extreme options, and that a token's probabilities add
   up to 1.
-- That the same pairs and options give the same links and numbers again.
+- That the same pairs and options give the same links and numbers again, and that rounding doesn't
+  build up in a large corpus.
 - The rest of the rule for links that only one direction chose, such as which of two rivals is kept,
   against a plain version.
-- The formula for an entry's score, and that no entry is listed twice.
+- The formula for an entry's score, that one stray pair scores at most 0.5, and that no entry is
+  listed twice.
+- That `alignment.phrases` takes little time for each span, however long the pair is.
 - Accuracy at size. On a made-up corpus with known links, test/large.stet expects 99% of them to be
   found, and 99% of those that are found to be true. Real text is harder.
