@@ -3,7 +3,7 @@
 
 pub module
 
-part lexicon, phrase_table, phrase_tally
+part annotated, lexicon, phrase_table, phrase_tally
 
 import parallel
 import ./learning/direction { Direction }
@@ -12,6 +12,7 @@ import ./learning/probability
 import ./learning/side { Side, TokenId, Vocabulary, id_of }
 import ./learning/training
 import ./links/alignment
+import ./links/matching
 
 pub type Options = training_options.Options
 pub type UnlinkedChance = training_options.UnlinkedChance
@@ -26,6 +27,12 @@ pub type Placement = alignment.Placement
 pub type SpanOutOfRange = alignment.SpanOutOfRange
 pub type PhrasePair = alignment.PhrasePair
 pub type PhraseOptions = alignment.PhraseOptions
+
+pub type Match = matching.Match
+pub type Origin = matching.Origin
+pub type HandMatch = matching.HandMatch
+pub type InvalidMatch = matching.InvalidMatch
+pub type MatchProblem = matching.MatchProblem
 
 // Two sequences that say the same thing. Tokens are compared exactly, and either side may be empty.
 pub data Pair { source: List<Text>, target: List<Text> }

@@ -1,6 +1,6 @@
 // Training pairs for tests, written out or generated.
 
-import wordalign { Pair }
+import wordalign { HandMatch, Match, Pair, Span }
 
 pub fn books() -> List<Pair> {
   [
@@ -25,3 +25,19 @@ pub fn pairs_of(sketches: Sketches) -> List<Pair> {
 }
 
 pub fn is_close(a: F64, b: F64) -> Bool { (a - b).abs() <= 1e-9 * max(a, b) }
+
+pub fn span(start: Int, end: Int) -> Span { Span { start, end } }
+
+pub fn hand(source_start: Int, source_end: Int, target_start: Int, target_end: Int) -> HandMatch {
+  HandMatch { source: span(source_start, source_end), target: span(target_start, target_end) }
+}
+
+// Writes matches as in "0..1=2..3 hand, 1..3=0..2 glossary".
+pub fn written(matches: [Match]) -> Text {
+  matches
+    .map(one => {
+      Match { source, target, origin } = one
+      "{source.start}..{source.end}={target.start}..{target.end} {origin.name}"
+    })
+    .join(", ")
+}
