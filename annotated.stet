@@ -12,3 +12,36 @@ pub fn Pair.annotated(take self, given: [HandMatch]) -> AnnotatedPair fails Inva
   matches = matching.from_hand(given, @source.size, @target.size)
   AnnotatedPair { pair: self, matches }
 }
+
+// The same as `choices`, with the pair's hand matches.
+pub fn Model.choices_annotated(self, annotated: AnnotatedPair) -> Choices {
+  @choices_given(annotated.pair, annotated.matches)
+}
+
+// The same as `align`, with the pair's hand matches.
+pub fn Model.align_annotated(self, annotated: AnnotatedPair) -> Alignment {
+  choices = @choices_annotated(annotated)
+  Alignment.grow(choices.forward, choices.backward)
+}
+
+// The same as `align_all`, with each pair's hand matches.
+pub fn Model.align_all_annotated(self, pairs: [AnnotatedPair]) -> List<Alignment> {
+  claim result.size == pairs.size
+  claim every at, annotated in pairs { result[at] == @align_annotated(annotated) }
+
+  parallel.map(pairs, annotated => @align_annotated(annotated))
+}
+
+// The same as `phrase_table`, with each pair's hand matches.
+pub fn Model.phrase_table_annotated(
+  self,
+  pairs: [AnnotatedPair],
+  min_count: Int = 1,
+  options: PhraseOptions = PhraseOptions {},
+) -> List<Phrase> {
+  spec all = extractions(pairs.map(one => one.pair), @align_all_annotated(pairs), options)
+
+  claim is_table_of(result, all, min_count)
+
+  table_of(pairs.map(one => one.pair), @align_all_annotated(pairs), min_count, options)
+}

@@ -21,29 +21,44 @@ pub fn Model.phrase_table(
   min_count: Int = 1,
   options: PhraseOptions = PhraseOptions {},
 ) -> List<Phrase> {
-  spec all = extractions(pairs, @align_all(pairs), options)
+  claim is_table_of(result, extractions(pairs, @align_all(pairs), options), min_count)
 
-  claim every phrase in result {
-    phrase.count >= max(min_count, 1) and is_counted_in(phrase, all)
-  }
+  table_of(pairs, @align_all(pairs), min_count, options)
+}
 
-  // None is missed.
-  claim every one in all {
-    if times_together(all, one.source, one.target) >= min_count {
-      any phrase in result { phrase.source == one.source and phrase.target == one.target }
-    }
-  }
+fn table_of(
+  pairs: [Pair],
+  alignments: [Alignment],
+  min_count: Int,
+  options: PhraseOptions,
+) -> List<Phrase> {
+  proved require pairs.size == alignments.size
 
-  // The order is strict, so none is repeated.
-  claim every at in 1..result.size { ranks_above(result[at - 1], result[at], all) }
+  spec all = extractions(pairs, alignments, options)
 
-  tally = Tally.of(pairs, @align_all(pairs), options)
+  claim is_table_of(result, all, min_count)
+
+  tally = Tally.of(pairs, alignments, options)
   counted = ranked_phrases(tally.counted(min_count))
   prove every one in counted { one.is_from(all) }
   counted.map(one => one.phrase())
 }
 
 // The claims are written in terms of these definitions.
+
+// Each phrase is common enough and rightly counted, and none is missed. The order is strict, so
+// none is repeated.
+pub spec fn is_table_of(phrases: [Phrase], all: [Extraction], min_count: Int) -> Bool {
+  (every phrase in phrases {
+    phrase.count >= max(min_count, 1) and is_counted_in(phrase, all)
+  })
+    and (every one in all {
+      if times_together(all, one.source, one.target) >= min_count {
+        any phrase in phrases { phrase.source == one.source and phrase.target == one.target }
+      }
+    })
+    and every at in 1..phrases.size { ranks_above(phrases[at - 1], phrases[at], all) }
+}
 
 // The tokens of a phrase pair, from one place where it was extracted.
 pub spec data Extraction { source: [Text], target: [Text] }

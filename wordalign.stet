@@ -112,9 +112,9 @@ pub fn train(pairs: [Pair], options: Options = Options {}) -> Model {
 
 // The links that each direction chose. In both, a link's source is a position in the pair's source.
 pub data Choices {
-  // Each target token chose at most one source token.
+  // Each unmatched target token chose at most one source token.
   forward: Alignment,
-  // Each source token chose at most one target token.
+  // Each unmatched source token chose at most one target token.
   backward: Alignment,
 }
 
@@ -136,11 +136,22 @@ pub fn Model.choices(self, pair: Pair) -> Choices {
 
   claim @supports(pair, result.forward) and @supports(pair, result.backward)
 
-  source = pair.source.map(token => id_of(@sources, token))
-  target = pair.target.map(token => id_of(@targets, token))
+  @choices_given(pair, [])
+}
+
+fn Model.choices_given(self, pair: Pair, matches: [Match]) -> Choices {
+  var source = pair.source.map(token => id_of(@sources, token))
+  var target = pair.target.map(token => id_of(@targets, token))
+
+  // Like an unknown token, a matched one keeps its position, and neither chooses nor is chosen.
+  for one in matches {
+    source[one.source.start..one.source.end].fill(none)
+    target[one.target.start..one.target.end].fill(none)
+  }
+
   Choices {
-    forward: chosen_links(@forward, source, target, @options),
-    backward: chosen_links(@backward, target, source, @options).flipped(),
+    forward: matching.linked(chosen_links(@forward, source, target, @options), matches),
+    backward: matching.linked(chosen_links(@backward, target, source, @options).flipped(), matches),
   }
 }
 

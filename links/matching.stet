@@ -1,7 +1,7 @@
 // The spans of one pair that are known to correspond. Everything here works on positions, and never
 // sees a token.
 
-import ./alignment { Span }
+import ./alignment { Alignment, Link, Span }
 
 pub type Origin = hand | glossary | copy
 
@@ -72,3 +72,19 @@ pub fn Matching.add(edit self, one: Match) {
 }
 
 pub fn Matching.in_source_order(self) -> List<Match> { @matches.sorted_by(one => one.source.start) }
+
+// Adds every link between each match's two spans.
+pub fn linked(take others: Alignment, matches: [Match]) -> Alignment {
+  if matches.is_empty() { return others }
+
+  var links = copy others.links
+  for one in matches {
+    for source in one.source.start..one.source.end {
+      for target in one.target.start..one.target.end { links.push(Link { source, target }) }
+    }
+  }
+
+  Alignment.new(others.source_size, others.target_size, links) catch _ {
+    panic("a match lies within its pair")
+  }
+}

@@ -1,6 +1,6 @@
 // Training pairs for tests, written out or generated.
 
-import wordalign { HandMatch, Match, Pair, Span }
+import wordalign { AnnotatedPair, HandMatch, Match, Pair, Span }
 
 pub fn books() -> List<Pair> {
   [
@@ -41,3 +41,34 @@ pub fn written(matches: [Match]) -> Text {
     })
     .join(", ")
 }
+
+pub type Start = Int where 0 <= it < 5
+pub type Length = Int where 1 <= it <= 3
+pub type Marks = List<(Start, Length, Start, Length)> where it.size <= 4
+pub data Annotation { source: Sentence, target: Sentence, marks: Marks }
+
+// Few drawn marks would be valid as they are, so each is moved into the pair, and then left out if
+// it shares a token with an earlier one.
+pub fn Annotation.annotated(self) -> AnnotatedPair {
+  pair = pair_of(@source, @target)
+  if @source.is_empty() or @target.is_empty() { return pair.annotated([]) }
+
+  var given = List<HandMatch>()
+  for (source_start, source_length, target_start, target_length) in @marks {
+    source = fitted(source_start, source_length, @source.size)
+    target = fitted(target_start, target_length, @target.size)
+    if given.any(other => overlap(other.source, source) or overlap(other.target, target)) {
+      continue
+    }
+
+    given.push(HandMatch { source, target })
+  }
+
+  pair.annotated(given)
+}
+
+fn fitted(start: Int, length: Int, size: Int) -> Span {
+  span(start % size, min(start % size + length, size))
+}
+
+pub fn overlap(a: Span, b: Span) -> Bool { a.start < b.end and b.start < a.end }

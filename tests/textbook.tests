@@ -1,12 +1,25 @@
 // One direction, trained the slow and obvious way. It shares no code with the package.
 
-import wordalign { Link, Options, Pair }
+import wordalign { Link, Match, Options, Pair }
 
 // The probability of a target token given a source token, or given none.
 pub type Table = Map<(Text?, Text), F64>
 
 pub fn swapped(pairs: [Pair]) -> List<Pair> {
   pairs.map(pair => Pair { source: pair.target, target: pair.source })
+}
+
+pub fn swapped_matches(matches: [Match]) -> List<Match> {
+  matches.map(one => Match { ..one, source: one.target, target: one.source })
+}
+
+// Which match a token is in, if any.
+fn source_match(matches: [Match], at: Int) -> Int? {
+  matches.find_where(one => one.source.start <= at < one.source.end)
+}
+
+fn target_match(matches: [Match], at: Int) -> Int? {
+  matches.find_where(one => one.target.start <= at < one.target.end)
 }
 
 pub fn train(pairs: [Pair], options: Options) -> Table {
@@ -66,12 +79,25 @@ fn origin_weights(table: Table, pair: Pair, at: Int, options: Options) -> List<F
   weights
 }
 
-// Links each target token to its likeliest origin. A tie goes to staying unlinked, then to the
-// nearest token, and then to the first.
-pub fn choose(table: Table, pair: Pair, options: Options) -> List<Link> {
+// Links each matched target token to all of its match's source, and each other one to its likeliest
+// unmatched origin. A tie goes to staying unlinked, then to the nearest token, and then to the
+// first.
+pub fn choose(table: Table, pair: Pair, options: Options, matches: [Match] = []) -> List<Link> {
   var links = List<Link>()
   for target in 0..pair.target.size {
-    weights = origin_weights(table, pair, target, options)
+    if target_match(matches, target) is some(own) {
+      for source in 0..pair.source.size {
+        if source_match(matches, source) == own { links.push(Link { source, target }) }
+      }
+
+      continue
+    }
+
+    var weights = origin_weights(table, pair, target, options)
+    for source in 0..pair.source.size {
+      if source_match(matches, source) is not none { weights[source] = 0.0 }
+    }
+
     best = weights.max() else panic("none is always an origin")
     tied = List.filled_by(weights.size, i => i).filter(i => best - weights[i] <= best * 1e-10)
     if tied.has(pair.source.size) { continue }
