@@ -13,6 +13,18 @@ pub fn Pair.annotated(take self, given: [HandMatch]) -> AnnotatedPair fails Inva
   AnnotatedPair { pair: self, matches }
 }
 
+// The same as `train`, with each pair's hand matches.
+pub fn train_annotated(pairs: [AnnotatedPair], options: Options = Options {}) -> Model {
+  claim every a: Text {
+    every b: Text {
+      result.saw_together(a, b)
+        == any one in pairs { one.pair.source.has(a) and one.pair.target.has(b) }
+    }
+  }
+
+  train_given(pairs.map(one => one.pair), pairs.map(one => one.matches), options)
+}
+
 // The same as `choices`, with the pair's hand matches.
 pub fn Model.choices_annotated(self, annotated: AnnotatedPair) -> Choices {
   @choices_given(annotated.pair, annotated.matches)

@@ -83,6 +83,16 @@ pub fn train(pairs: [Pair], options: Options = Options {}) -> Model {
     }
   }
 
+  train_given(pairs, List.filled(pairs.size, List<Match>()), options)
+}
+
+fn train_given(pairs: [Pair], matches: [List<Match>], options: Options) -> Model {
+  claim every a: Text {
+    every b: Text {
+      result.saw_together(a, b) == any pair in pairs { pair.source.has(a) and pair.target.has(b) }
+    }
+  }
+
   var source = Side.new(), target = Side.new()
   for at, pair in pairs {
     invariant source.bounds.size == at and target.bounds.size == at
@@ -103,8 +113,8 @@ pub fn train(pairs: [Pair], options: Options = Options {}) -> Model {
   }
 
   (forward, backward) = parallel.both_complete(
-    () => training.train(source, target, options),
-    () => training.train(target, source, options),
+    () => training.train(source, target, matches, options),
+    () => training.train(target, source, matches.map(matching.flipped), options),
   )
 
   Model { sources: source.vocabulary, targets: target.vocabulary, forward, backward, options }

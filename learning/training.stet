@@ -6,6 +6,8 @@
 // spread out in a list that's indexed by token, so nothing has to be searched for.
 
 import math
+import ../links/alignment { Span }
+import ../links/matching { Match }
 import ./direction { Direction, Row }
 import ./options { Options }
 import ./positions { Place, Prior }
@@ -13,7 +15,8 @@ import ./probability { Probability }
 import ./side { Side, TokenId }
 import ./sum { Sum }
 
-// One appearance of a "from" token. The "to" tokens across from it are those in start..end.
+// One appearance of a "from" token. The "to" tokens across from it are those in start..end. Once
+// the evidence has been confined, they're just those that can come from it.
 data Occurrence { place: Place, start: Size, end: Size }
 
 // What stays the same in every round.
@@ -21,13 +24,14 @@ type Evidence {
   // For each token in the "from" vocabulary.
   occurrences: List<List<Occurrence>>,
   // For each token in the "to" side's sequences.
-  tokens: [TokenId],
+  tokens: List<TokenId>,
   places: List<Place>,
   priors: List<Prior>,
   to_vocabulary_size: Size,
 }
 
-pub fn train(from: Side, to: Side, options: Options) -> Direction {
+// There's a list of matches for each pair, and their sources are on the "from" side.
+pub fn train(from: Side, to: Side, matches: [List<Match>], options: Options) -> Direction {
   require from.bounds.size == to.bounds.size
 
   claim result.is_sorted()
@@ -35,8 +39,11 @@ pub fn train(from: Side, to: Side, options: Options) -> Direction {
     every b: TokenId { result.lists(a, b) == share_a_pair(from, a, to, b) }
   }
 
-  evidence = Evidence.gather(from, to, options)
+  var evidence = Evidence.gather(from, to, options)
+
+  // The rows are made first, since they list even the tokens that matches keep apart.
   var direction = evidence.uniform_start()
+  if matches.any(found => not found.is_empty()) { evidence.confine(from, to, matches, options) }
   for _ in 0..options.rounds { evidence.reestimate(edit direction) }
   direction
 }
@@ -122,6 +129,79 @@ fn Evidence.uniform_start(self) -> Direction {
   Direction { rows, unlinked: List.filled(@to_vocabulary_size, chance) }
 }
 
+// Leaves each "from" token across from only the other side of its match, or if it has none, from
+// only the unmatched tokens. So a round needn't know about matches.
+fn Evidence.confine(edit self, from: Side, to: Side, matches: [List<Match>], options: Options) {
+  // A token's occurrences are in the order of the corpus, and this many of them are done.
+  var done = List.filled(@occurrences.size, 0)
+  for pair, (from_start, from_end) in from.bounds {
+    (start, end) = to.bounds[pair]
+    reaches = @regroup(Span { start, end }, from_end - from_start, matches[pair], options)
+    for at, id in from.ids[from_start..from_end] {
+      edit occurrence = @occurrences[id][done[id]]
+      occurrence.start = reaches[at].start
+      occurrence.end = reaches[at].end
+      done[id] += 1
+    }
+  }
+}
+
+// A "to" token of a pair, and what positions alone say about it.
+data Slot { token: TokenId, place: Place, prior: Prior }
+
+// Reorders one pair's "to" tokens so that each match's are together, and the unmatched ones come
+// last. Each keeps its place in the whole pair. Returns the group that's across from each "from"
+// token.
+fn Evidence.regroup(
+  edit self,
+  bounds: Span,
+  from_size: Size,
+  matches: [Match],
+  options: Options,
+) -> List<Span> {
+  from_places = positions.places(from_size, options.position_preference)
+  matched_places = matches.flat_map(one => copy from_places[one.source.start..one.source.end])
+  var unmatched = List<Slot?>()
+  for at in bounds.start..bounds.end {
+    unmatched.push(Slot { token: @tokens[at], place: @places[at], prior: @priors[at] })
+  }
+
+  matched_size = matches.sum(one => one.target.end - one.target.start)
+  var reaches = List.filled(from_size, Span { start: bounds.start + matched_size, end: bounds.end })
+  var next = bounds.start
+  for one in matches {
+    start = next
+    for at in one.target.start..one.target.end {
+      slot = unmatched[at].take() else panic("no two matches share a token")
+      @put(next, Slot { ..slot, prior: Prior { ..slot.prior, unlinked: 0.0 } })
+      next += 1
+    }
+
+    reaches[one.source.start..one.source.end].fill(Span { start, end: next })
+  }
+
+  for left in unmatched {
+    slot = left else continue
+
+    // If the matched tokens' chance went to the other tokens, stray articles would cling to nouns.
+    forgone = slot.prior.linked * matched_places.sum(place => slot.place.weight(place))
+    @put(next, Slot {
+      ..slot,
+      prior: Prior { ..slot.prior, unlinked: slot.prior.unlinked + forgone },
+    })
+
+    next += 1
+  }
+
+  reaches
+}
+
+fn Evidence.put(edit self, at: Int, slot: Slot) {
+  @tokens[at] = slot.token
+  @places[at] = slot.place
+  @priors[at] = slot.prior
+}
+
 // One round. Each "to" token is shared among the tokens that it may have come from, by how likely
 // each is to have given it. Then each row's shares are scaled to be its new probabilities.
 fn Evidence.reestimate(self, edit direction: Direction) {
@@ -180,9 +260,10 @@ fn Evidence.rescale(self, edit rows: [Row], scales: [F64]) {
   }
 }
 
-// The total is 0 if no token can be unlinked, and then the shares stay 0. It isn't proved that the
-// shares are finite and not negative, so each result is checked here, where a NaN would first be
-// stored. Later it would only leave tokens unlinked, and nobody would notice.
+// The total is 0 if no token can be unlinked, or if matches leave a row's token nothing to give,
+// and then the shares stay 0. It isn't proved that the shares are finite and not negative, so each
+// result is checked here, where a NaN would first be stored. Later it would only leave tokens
+// unlinked, and nobody would notice.
 fn normalized(shares: [F64]) -> List<Probability> {
   total = math.exact_sum(shares)
   shares.map(share => Probability(if total == 0.0 { share } else { share / total }))

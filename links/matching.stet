@@ -7,6 +7,10 @@ pub type Origin = hand | glossary | copy
 
 pub data Match { source: Span, target: Span, origin: Origin }
 
+pub fn flipped(matches: [Match]) -> List<Match> {
+  matches.map(one => Match { ..one, source: one.target, target: one.source })
+}
+
 // Two spans that the user says correspond.
 pub data HandMatch { source: Span, target: Span }
 

@@ -46,6 +46,7 @@ pub type Start = Int where 0 <= it < 5
 pub type Length = Int where 1 <= it <= 3
 pub type Marks = List<(Start, Length, Start, Length)> where it.size <= 4
 pub data Annotation { source: Sentence, target: Sentence, marks: Marks }
+pub type Annotations = List<Annotation> where it.size <= 6
 
 // Few drawn marks would be valid as they are, so each is moved into the pair, and then left out if
 // it shares a token with an earlier one.

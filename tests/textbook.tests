@@ -23,6 +23,10 @@ fn target_match(matches: [Match], at: Int) -> Int? {
 }
 
 pub fn train(pairs: [Pair], options: Options) -> Table {
+  train_matched(pairs, pairs.map(_ => List<Match>()), options)
+}
+
+pub fn train_matched(pairs: [Pair], matches: [List<Match>], options: Options) -> Table {
   target_count = Set.of(pairs.flat_map(pair => pair.target)).size
   var table = Table()
   for pair in pairs {
@@ -33,9 +37,10 @@ pub fn train(pairs: [Pair], options: Options) -> Table {
 
   for _ in 0..options.rounds {
     var counts = Table(), totals = Map<Text?, F64>()
-    for pair in pairs {
+    for number, pair in pairs {
       for at, target in pair.target {
-        weights = origin_weights(table, pair, at, options)
+        priors = confined(origin_priors(pair, at, options), at, matches[number])
+        weights = origin_weights(table, pair, at, priors)
         for i, origin in origins(pair) {
           counts.get_or_insert((origin, target), 0.0) += weights[i] / weights.sum()
           totals.get_or_insert(origin, 0.0) += weights[i] / weights.sum()
@@ -63,14 +68,34 @@ fn distance(pair: Pair, source: Int, target: Int) -> F64 {
   ((F64(source) + 0.5) / F64(pair.source.size) - (F64(target) + 0.5) / F64(pair.target.size)).abs()
 }
 
-// How likely each origin is to have given the target token at a position.
-fn origin_weights(table: Table, pair: Pair, at: Int, options: Options) -> List<F64> {
+// How likely each origin is, going by positions alone.
+fn origin_priors(pair: Pair, at: Int, options: Options) -> List<F64> {
   unlinked = if pair.source.is_empty() { 1.0 } else { F64(options.unlinked_chance) }
   nearness = List.filled_by(
     pair.source.size,
     i => (-options.position_preference * distance(pair, i, at)).exp(),
   )
-  priors = nearness.map(near => (1.0 - unlinked) * near / nearness.sum()) + [unlinked]
+  nearness.map(near => (1.0 - unlinked) * near / nearness.sum()) + [unlinked]
+}
+
+// A matched token comes only from its match. Any other comes from an unmatched token or from none,
+// and none also gets the matched tokens' chances.
+fn confined(take priors: List<F64>, at: Int, matches: [Match]) -> List<F64> {
+  own = target_match(matches, at)
+  last = priors.size - 1
+  for source in 0..last {
+    if source_match(matches, source) != own {
+      priors[last] += priors[source]
+      priors[source] = 0.0
+    }
+  }
+
+  if own is not none { priors[last] = 0.0 }
+  priors
+}
+
+// How likely each origin is to have given the target token at a position.
+fn origin_weights(table: Table, pair: Pair, at: Int, priors: [F64]) -> List<F64> {
   var weights = List<F64>()
   for i, origin in origins(pair) {
     weights.push(priors[i] * (table.get((origin, pair.target[at])) else 0.0))
@@ -93,7 +118,7 @@ pub fn choose(table: Table, pair: Pair, options: Options, matches: [Match] = [])
       continue
     }
 
-    var weights = origin_weights(table, pair, target, options)
+    var weights = origin_weights(table, pair, target, origin_priors(pair, target, options))
     for source in 0..pair.source.size {
       if source_match(matches, source) is not none { weights[source] = 0.0 }
     }

@@ -1,0 +1,84 @@
+import wordalign { Model, Options, Pair, train, train_annotated }
+import ./corpora { Annotations, Sketches, Word, hand, is_close, pairs_of }
+import ./textbook
+
+fn numbers(model: Model) -> Text {
+  model.lexicon()
+    .map(entry => "{entry.source}={entry.target} {entry.forward} {entry.backward} {entry.score}")
+    .join(", ")
+}
+
+test "one hand match teaches both its own tokens and the rest" {
+  pair = Pair.of_words("a b", "x y")
+  model = train_annotated([pair.annotated([hand(0, 1, 1, 2)])])
+  expect numbers(model) == "a=y 1 1 0.5, b=x 1 1 0.5, a=x 0 0 0, b=y 0 0 0"
+  expect "{model.align(pair)}" == "0-1 1-0"
+  expect "{train([pair]).align(pair)}" == "0-0 1-1"
+}
+
+test "a token with only matched tokens across from it learns nothing, even if it must be linked" {
+  annotated = Pair.of_words("the disk", "platte").annotated([hand(1, 2, 0, 1)])
+  model = train_annotated([annotated], Options { unlinked_chance: each(0.0, 0.08) })
+  expect numbers(model) == "disk=platte 1 1 0.5, the=platte 0 0 0"
+  expect "{model.align(annotated.pair)}" == "1-0"
+}
+
+test "with no rounds, matches leave all links equally likely" {
+  pair = Pair.of_words("a b", "x y")
+  options = Options { rounds: 0 }
+  expect train_annotated([pair.annotated([hand(0, 1, 1, 2)])], options).lexicon()
+    == train([pair], options).lexicon()
+}
+
+type Rounds = Int where 0 <= it <= 4
+
+test "with matches, both directions train and choose as the textbook does" (
+  annotations: Annotations,
+  rounds: Rounds,
+) {
+  annotated = annotations.map(one => one.annotated())
+  (pairs, matches) = (annotated.map(one => one.pair), annotated.map(one => one.matches))
+  options = Options { rounds, unlinked_chance: each(0.0, 0.3), position_preference: each(0.0, 4.0) }
+  model = train_annotated(annotated, options)
+  forward_table = textbook.train_matched(pairs, matches, options)
+  backward_table =
+    textbook.train_matched(textbook.swapped(pairs), matches.map(textbook.swapped_matches), options)
+  for source in Word.all {
+    for target in Word.all {
+      found = model.entry(source.name, target.name)
+      shared = pairs.count(pair => pair.source.has(source.name) and pair.target.has(target.name))
+      expect (found is not none) == (shared > 0)
+      entry = found else continue
+      expect is_close(entry.forward, forward_table[(entry.source, entry.target)])
+      expect is_close(entry.backward, backward_table[(entry.target, entry.source)])
+      discount = F64(shared) / F64(shared + 1)
+      expect is_close(entry.score, (entry.forward * entry.backward).sqrt() * discount)
+    }
+  }
+
+  for one in annotated {
+    expect model.choices_annotated(one).forward.links
+      == textbook.choose(forward_table, one.pair, options, one.matches)
+  }
+}
+
+test "with matches, extreme options still give probabilities" (annotations: Annotations) {
+  options = Options {
+    rounds: 300,
+    unlinked_chance: each(0.0, 5e-324, 0.9999999999999999),
+    position_preference: each(0.0, 100.0),
+  }
+
+  model = train_annotated(annotations.map(one => one.annotated()), options)
+  for source in Word.all {
+    total = model.translations(source.name).sum(entry => entry.forward)
+    expect total == 0.0 or is_close(total, 1.0)
+  }
+}
+
+test "pairs with no hand matches train as plain ones do, to the last digit" (sketches: Sketches) {
+  pairs = pairs_of(sketches)
+  options = Options { position_preference: each(0.0, 4.0) }
+  expect train_annotated(pairs.map(pair => pair.annotated([])), options).lexicon()
+    == train(pairs, options).lexicon()
+}
