@@ -14,7 +14,11 @@ pub fn Pair.annotated(take self, given: [HandMatch]) -> AnnotatedPair fails Inva
 }
 
 // The same as `train`, with each pair's hand matches.
-pub fn train_annotated(pairs: [AnnotatedPair], options: Options = Options {}) -> Model {
+pub fn train_annotated(
+  pairs: [AnnotatedPair],
+  options: Options = Options {},
+  glossary: Glossary = Glossary {},
+) -> Model {
   claim every a: Text {
     every b: Text {
       result.saw_together(a, b)
@@ -22,12 +26,19 @@ pub fn train_annotated(pairs: [AnnotatedPair], options: Options = Options {}) ->
     }
   }
 
-  train_given(pairs.map(one => one.pair), pairs.map(one => one.matches), options)
+  train_given(pairs.map(one => one.pair), pairs.map(one => one.matches), options, Knowledge {
+    glossary,
+  })
+}
+
+// The same as `matches`, with the pair's hand matches, which are found first.
+pub fn Model.matches_annotated(self, annotated: AnnotatedPair) -> List<Match> {
+  @knowledge.matches(annotated.pair, annotated.matches)
 }
 
 // The same as `choices`, with the pair's hand matches.
 pub fn Model.choices_annotated(self, annotated: AnnotatedPair) -> Choices {
-  @choices_given(annotated.pair, annotated.matches)
+  @choices_given(annotated.pair, @matches_annotated(annotated))
 }
 
 // The same as `align`, with the pair's hand matches.

@@ -3,7 +3,7 @@
 
 pub module
 
-part annotated, lexicon, phrase_table, phrase_tally
+part annotated, glossary, knowledge, lexicon, phrase_table, phrase_tally
 
 import parallel
 import ./learning/direction { Direction }
@@ -12,7 +12,8 @@ import ./learning/probability
 import ./learning/side { Side, TokenId, Vocabulary, id_of }
 import ./learning/training
 import ./links/alignment
-import ./links/matching
+import ./links/matching { Matching }
+import ./terms { TermId, Terms }
 
 pub type Options = training_options.Options
 pub type UnlinkedChance = training_options.UnlinkedChance
@@ -53,6 +54,7 @@ pub type Model {
   forward: Direction,
   backward: Direction,
   options: Options,
+  knowledge: Knowledge,
 }
   claim @forward.is_sorted() and @backward.is_sorted()
   claim every a: TokenId {
@@ -75,18 +77,29 @@ pub spec fn Model.supports(self, pair: Pair, found: Alignment) -> Bool {
     }
 }
 
-// Trains the two directions separately, each on its own core if there are two.
-pub fn train(pairs: [Pair], options: Options = Options {}) -> Model {
+// Trains the two directions separately, each on its own core if there are two. The model keeps the
+// glossary, for later pairs.
+pub fn train(
+  pairs: [Pair],
+  options: Options = Options {},
+  glossary: Glossary = Glossary {},
+) -> Model {
   claim every a: Text {
     every b: Text {
       result.saw_together(a, b) == any pair in pairs { pair.source.has(a) and pair.target.has(b) }
     }
   }
 
-  train_given(pairs, List.filled(pairs.size, List<Match>()), options)
+  train_given(pairs, List.filled(pairs.size, List<Match>()), options, Knowledge { glossary })
 }
 
-fn train_given(pairs: [Pair], matches: [List<Match>], options: Options) -> Model {
+// There's a list of hand matches for each pair.
+fn train_given(
+  pairs: [Pair],
+  hand: [List<Match>],
+  options: Options,
+  take knowledge: Knowledge,
+) -> Model {
   claim every a: Text {
     every b: Text {
       result.saw_together(a, b) == any pair in pairs { pair.source.has(a) and pair.target.has(b) }
@@ -112,12 +125,20 @@ fn train_given(pairs: [Pair], matches: [List<Match>], options: Options) -> Model
     target.add(pair.target)
   }
 
+  matches = parallel.filled_by(pairs.size, at => knowledge.matches(pairs[at], hand[at]))
   (forward, backward) = parallel.both_complete(
     () => training.train(source, target, matches, options),
     () => training.train(target, source, matches.map(matching.flipped), options),
   )
 
-  Model { sources: source.vocabulary, targets: target.vocabulary, forward, backward, options }
+  Model {
+    sources: source.vocabulary,
+    targets: target.vocabulary,
+    forward,
+    backward,
+    options,
+    knowledge,
+  }
 }
 
 // The links that each direction chose. In both, a link's source is a position in the pair's source.
@@ -146,7 +167,7 @@ pub fn Model.choices(self, pair: Pair) -> Choices {
 
   claim @supports(pair, result.forward) and @supports(pair, result.backward)
 
-  @choices_given(pair, [])
+  @choices_given(pair, @matches(pair))
 }
 
 fn Model.choices_given(self, pair: Pair, matches: [Match]) -> Choices {

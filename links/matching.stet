@@ -75,6 +75,28 @@ pub fn Matching.add(edit self, one: Match) {
   @targets[one.target.start..one.target.end].fill(true)
 }
 
+// Takes all of two terms' occurrences, from the left. If equally many are available on both sides,
+// it matches those in order.
+pub fn Matching.add_in_order(edit self, sources: [Span], targets: [Span], origin: Origin) {
+  free_sources = available(sources, @sources)
+  free_targets = available(targets, @targets)
+  if free_sources.size != free_targets.size { return }
+  for at, source in free_sources { @add(Match { source, target: free_targets[at], origin }) }
+}
+
+// Leaves out each span that has a matched token, or overlaps one that was kept before it.
+fn available(spans: [Span], taken: [Bool]) -> List<Span> {
+  var kept = List<Span>(), end = 0
+  for span in spans {
+    if span.start >= end and is_free(span, taken) {
+      kept.push(span)
+      end = span.end
+    }
+  }
+
+  kept
+}
+
 pub fn Matching.in_source_order(self) -> List<Match> { @matches.sorted_by(one => one.source.start) }
 
 // Adds every link between each match's two spans.

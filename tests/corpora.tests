@@ -1,6 +1,6 @@
 // Training pairs for tests, written out or generated.
 
-import wordalign { AnnotatedPair, HandMatch, Match, Pair, Span }
+import wordalign { AnnotatedPair, Glossary, HandMatch, Match, Pair, Span }
 
 pub fn books() -> List<Pair> {
   [
@@ -73,3 +73,11 @@ fn fitted(start: Int, length: Int, size: Int) -> Span {
 }
 
 pub fn overlap(a: Span, b: Span) -> Bool { a.start < b.end and b.start < a.end }
+
+// Reads entries that are written as in "disk = platte, hard disk = feste platte".
+pub fn glossary_of(entries: Str) -> Glossary {
+  Glossary.new(entries.split(',').map(entry => {
+    [source, target] = entry.split('=').list() else panic("not an entry")
+    Pair.of_words(source, target)
+  }))
+}
