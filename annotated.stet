@@ -18,6 +18,7 @@ pub fn train_annotated(
   pairs: [AnnotatedPair],
   options: Options = Options {},
   glossary: Glossary = Glossary {},
+  copies: Copies = :off,
 ) -> Model {
   claim every a: Text {
     every b: Text {
@@ -26,9 +27,8 @@ pub fn train_annotated(
     }
   }
 
-  train_given(pairs.map(one => one.pair), pairs.map(one => one.matches), options, Knowledge {
-    glossary,
-  })
+  knowledge = Knowledge.new(glossary, copies)
+  train_given(pairs.map(one => one.pair), pairs.map(one => one.matches), options, knowledge)
 }
 
 // The same as `matches`, with the pair's hand matches, which are found first.

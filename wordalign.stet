@@ -78,11 +78,12 @@ pub spec fn Model.supports(self, pair: Pair, found: Alignment) -> Bool {
 }
 
 // Trains the two directions separately, each on its own core if there are two. The model keeps the
-// glossary, for later pairs.
+// glossary and the choice of copies, for later pairs.
 pub fn train(
   pairs: [Pair],
   options: Options = Options {},
   glossary: Glossary = Glossary {},
+  copies: Copies = :off,
 ) -> Model {
   claim every a: Text {
     every b: Text {
@@ -90,7 +91,12 @@ pub fn train(
     }
   }
 
-  train_given(pairs, List.filled(pairs.size, List<Match>()), options, Knowledge { glossary })
+  train_given(
+    pairs,
+    List.filled(pairs.size, List<Match>()),
+    options,
+    Knowledge.new(glossary, copies),
+  )
 }
 
 // There's a list of hand matches for each pair.
