@@ -28,7 +28,8 @@ pub fn train_annotated(
   }
 
   knowledge = Knowledge.new(glossary, copies)
-  train_given(pairs.map(one => one.pair), pairs.map(one => one.matches), options, knowledge)
+  matches = parallel.map(pairs, one => knowledge.matches(one.pair, one.matches))
+  train_given(pairs.map(one => one.pair), matches, options, knowledge)
 }
 
 // The same as `matches`, with the pair's hand matches, which are found first.

@@ -91,18 +91,14 @@ pub fn train(
     }
   }
 
-  train_given(
-    pairs,
-    List.filled(pairs.size, List<Match>()),
-    options,
-    Knowledge.new(glossary, copies),
-  )
+  knowledge = Knowledge.new(glossary, copies)
+  train_given(pairs, parallel.map(pairs, pair => knowledge.matches(pair, [])), options, knowledge)
 }
 
-// There's a list of hand matches for each pair.
+// There's a list of matches for each pair.
 fn train_given(
   pairs: [Pair],
-  hand: [List<Match>],
+  matches: [List<Match>],
   options: Options,
   take knowledge: Knowledge,
 ) -> Model {
@@ -131,7 +127,6 @@ fn train_given(
     target.add(pair.target)
   }
 
-  matches = parallel.filled_by(pairs.size, at => knowledge.matches(pairs[at], hand[at]))
   (forward, backward) = parallel.both_complete(
     () => training.train(source, target, matches, options),
     () => training.train(target, source, matches.map(matching.flipped), options),
