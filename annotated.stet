@@ -5,10 +5,17 @@ part of wordalign
 // A pair and its hand matches, in source order. It's a type of its own, which can't be changed, so
 // that the matches are checked once, and no call that takes it can fail.
 pub type AnnotatedPair { pub readonly pair: Pair, pub readonly matches: List<Match> }
+  claim are_matches_of(@pair, @matches)
 
 // Adds matches, in any order. None may be empty, point outside the pair or share a token with
 // another.
 pub fn Pair.annotated(take self, given: [HandMatch]) -> AnnotatedPair fails InvalidMatch {
+  claim succeeds == matching.can_be_matches(given, old @source.size, old @target.size)
+  claim if succeeds {
+    result.pair == old self
+      and is_permutation(result.matches, given.map(one => matching.by_hand(one)))
+  }
+
   matches = matching.from_hand(given, @source.size, @target.size)
   AnnotatedPair { pair: self, matches }
 }
@@ -27,6 +34,8 @@ pub fn train_annotated(
     }
   }
 
+  claim result.finds_matches() == (not glossary.is_empty() or copies is not :off)
+
   knowledge = Knowledge.new(glossary, copies)
   matches = parallel.map(pairs, one => knowledge.matches(one.pair, one.matches))
   train_given(pairs.map(one => one.pair), matches, options, knowledge)
@@ -34,18 +43,34 @@ pub fn train_annotated(
 
 // The same as `matches`, with the pair's hand matches, which are found first.
 pub fn Model.matches_annotated(self, annotated: AnnotatedPair) -> List<Match> {
+  claim are_matches_of(annotated.pair, result) and extends(result, annotated.matches)
+  claim @finds_matches() or result == annotated.matches
+
   @knowledge.matches(annotated.pair, annotated.matches)
 }
 
 // The same as `choices`, with the pair's hand matches.
 pub fn Model.choices_annotated(self, annotated: AnnotatedPair) -> Choices {
+  claim @may_choose(annotated.pair, @matches_annotated(annotated), result)
+
   @choices_given(annotated.pair, @matches_annotated(annotated))
 }
 
 // The same as `align`, with the pair's hand matches.
 pub fn Model.align_annotated(self, annotated: AnnotatedPair) -> Alignment {
+  spec matches = @matches_annotated(annotated)
+  spec chosen = @choices_annotated(annotated)
+
+  claim @supports_given(annotated.pair, matches, result)
+  claim keeps(result, matches) and keeps_whole(result, matches)
+
+  // So all that's claimed of growing holds here too.
+  claim result == Alignment.grow(chosen.forward, chosen.backward)
+
   choices = @choices_annotated(annotated)
-  Alignment.grow(choices.forward, choices.backward)
+  grown = Alignment.grow(choices.forward, choices.backward)
+  proof matching.kept_matches_are_whole(grown, matches)
+  grown
 }
 
 // The same as `align_all`, with each pair's hand matches.

@@ -44,6 +44,11 @@ pub fn Glossary.is_empty(self) -> Bool { @turns.is_empty() }
 
 // Adds the glossary's matches among the tokens that aren't matched yet.
 fn Glossary.match_terms(self, pair: Pair, edit found: Matching) {
+  proved require found.is_for(pair.source.size, pair.target.size)
+
+  claim found.is_for(pair.source.size, pair.target.size)
+    and extends(found.matches, old found.matches)
+
   sources = @sources.found_in(pair.source)
   targets = @targets.found_in(pair.target)
   for (_, source, target) in @entries_among(sources, targets) {

@@ -22,12 +22,24 @@ fn Knowledge.new(take glossary: Glossary, copies: Copies) -> Knowledge {
   Knowledge { glossary, uncopied }
 }
 
+fn Knowledge.is_empty(self) -> Bool { @glossary.is_empty() and @uncopied is none }
+
 // Returns the hand matches and those that can be added to them, in source order.
 fn Knowledge.matches(self, pair: Pair, hand: [Match]) -> List<Match> {
-  if @glossary.is_empty() and @uncopied is none { return hand }
+  proved require are_matches_of(pair, hand)
+
+  claim are_matches_of(pair, result) and extends(result, hand)
+  claim if @is_empty() { result == hand }
+
+  if @is_empty() { return hand }
 
   var found = Matching.new(pair.source.size, pair.target.size)
-  for one in hand { found.add(one) }
+  for at, one in hand {
+    invariant found.matches == hand[..at] and found.is_for(pair.source.size, pair.target.size)
+
+    found.add(one)
+  }
+
   @glossary.match_terms(pair, edit found)
   if @uncopied is some(uncopied) { match_copies(pair, uncopied, edit found) }
   found.in_source_order()
@@ -35,6 +47,11 @@ fn Knowledge.matches(self, pair: Pair, hand: [Match]) -> List<Match> {
 
 // Each token acts as a glossary entry for itself. No two of them compete, so any order will do.
 fn match_copies(pair: Pair, uncopied: Set<Text>, edit found: Matching) {
+  proved require found.is_for(pair.source.size, pair.target.size)
+
+  claim found.is_for(pair.source.size, pair.target.size)
+    and extends(found.matches, old found.matches)
+
   targets = spans_by_token(pair.target)
   for token, sources in spans_by_token(pair.source) {
     if targets.get(token) is some(twins) and not uncopied.has(token) {
@@ -44,6 +61,10 @@ fn match_copies(pair: Pair, uncopied: Set<Text>, edit found: Matching) {
 }
 
 fn spans_by_token(tokens: [Text]) -> Map<Str, List<Span>> {
+  claim every _, spans in result {
+    every span in spans { span.start < span.end }
+  }
+
   var spans = Map<Str, List<Span>>()
   for at, token in tokens {
     spans.get_or_insert(token, []).push(Span { start: at, end: at + 1 })
@@ -53,4 +74,18 @@ fn spans_by_token(tokens: [Text]) -> Map<Str, List<Span>> {
 }
 
 // Returns the spans of a pair that are known to correspond, in source order.
-pub fn Model.matches(self, pair: Pair) -> List<Match> { @knowledge.matches(pair, []) }
+pub fn Model.matches(self, pair: Pair) -> List<Match> {
+  claim are_matches_of(pair, result) and every one in result { one.origin is not :hand }
+  claim @finds_matches() or result.is_empty()
+
+  @knowledge.matches(pair, [])
+}
+
+// It was given a glossary with an entry, or copies are on.
+pub spec fn Model.finds_matches(self) -> Bool { not @knowledge.is_empty() }
+
+// They're within the pair and in source order, none has an empty span, and no two share a token.
+pub spec fn are_matches_of(pair: Pair, matches: [Match]) -> Bool {
+  matching.are_valid(matches, pair.source.size, pair.target.size)
+    and matching.is_in_source_order(matches)
+}

@@ -21,9 +21,13 @@ pub fn Model.phrase_table(
   min_count: Int = 1,
   options: PhraseOptions = PhraseOptions {},
 ) -> List<Phrase> {
-  claim is_table_of(result, extractions(pairs, @align_all(pairs), options), min_count)
+  spec all = extractions(pairs, @align_all(pairs), options)
 
-  table_of(pairs, @align_all(pairs), min_count, options)
+  claim is_table_of(result, all, min_count)
+
+  alignments = @align_all(pairs)
+  prove extractions(pairs, alignments, options) == all
+  table_of(pairs, alignments, min_count, options)
 }
 
 fn table_of(

@@ -31,6 +31,10 @@ pub fn Terms.add(edit self, term: [Text]) -> TermId {
 // Returns the terms that occur in a sequence, each with all of its occurrences from the left, even
 // those that overlap.
 pub fn Terms.found_in(self, sequence: [Text]) -> Map<TermId, List<Span>> {
+  claim every _, spans in result {
+    every span in spans { span.start < span.end }
+  }
+
   ids = sequence.map(token => @token_ids.get(token))
   var found = Map<TermId, List<Span>>()
   for start in 0..ids.size {

@@ -12,7 +12,7 @@ import ./learning/probability
 import ./learning/side { Side, TokenId, Vocabulary, id_of }
 import ./learning/training
 import ./links/alignment
-import ./links/matching { Matching }
+import ./links/matching { Matching, extends, is_matched, keeps, keeps_whole }
 import ./terms { TermId, Terms }
 
 pub type Options = training_options.Options
@@ -68,12 +68,16 @@ pub spec fn Model.saw_together(self, source: Str, target: Str) -> Bool {
     and (@forward.lists(source_id, target_id) or @backward.lists(target_id, source_id))
 }
 
-// Each link joins two of the pair's tokens that were seen together.
+// Each link is in one of the pair's matches, or joins two of its tokens that were seen together.
 pub spec fn Model.supports(self, pair: Pair, found: Alignment) -> Bool {
+  @supports_given(pair, @matches(pair), found)
+}
+
+pub spec fn Model.supports_given(self, pair: Pair, matches: [Match], found: Alignment) -> Bool {
   found.source_size == pair.source.size
     and found.target_size == pair.target.size
     and every link in found.links {
-      @saw_together(pair.source[link.source], pair.target[link.target])
+      is_matched(link, matches) or @saw_together(pair.source[link.source], pair.target[link.target])
     }
 }
 
@@ -91,6 +95,8 @@ pub fn train(
     }
   }
 
+  claim result.finds_matches() == (not glossary.is_empty() or copies is not :off)
+
   knowledge = Knowledge.new(glossary, copies)
   train_given(pairs, parallel.map(pairs, pair => knowledge.matches(pair, [])), options, knowledge)
 }
@@ -107,6 +113,8 @@ fn train_given(
       result.saw_together(a, b) == any pair in pairs { pair.source.has(a) and pair.target.has(b) }
     }
   }
+
+  claim identical(result.knowledge, old knowledge)
 
   var source = Side.new(), target = Side.new()
   for at, pair in pairs {
@@ -150,41 +158,55 @@ pub data Choices {
   backward: Alignment,
 }
 
+// Both directions have all of each match's links, and no other link touches a matched token. Any
+// other token chooses at most one partner, and only one that it was seen with.
+pub spec fn Model.may_choose(self, pair: Pair, matches: [Match], chosen: Choices) -> Bool {
+  keeps(chosen.forward, matches)
+    and keeps(chosen.backward, matches)
+    and @supports_given(pair, matches, chosen.forward)
+    and @supports_given(pair, matches, chosen.backward)
+    and (every a in chosen.forward.links {
+      every b in chosen.forward.links { a.target != b.target or a == b or is_matched(a, matches) }
+    })
+    and every a in chosen.backward.links {
+      every b in chosen.backward.links { a.source != b.source or a == b or is_matched(a, matches) }
+    }
+}
+
 // Returns the two directions' links, before they're combined.
 pub fn Model.choices(self, pair: Pair) -> Choices {
-  claim result.forward.source_size == pair.source.size
-    and result.forward.target_size == pair.target.size
-  claim result.backward.source_size == pair.source.size
-    and result.backward.target_size == pair.target.size
-
-  // A token chooses at most one partner, and only one that it was seen with.
-  claim every a in result.forward.links {
-    every b in result.forward.links { a.target != b.target or a == b }
-  }
-
-  claim every a in result.backward.links {
-    every b in result.backward.links { a.source != b.source or a == b }
-  }
-
+  claim @may_choose(pair, @matches(pair), result)
   claim @supports(pair, result.forward) and @supports(pair, result.backward)
 
   @choices_given(pair, @matches(pair))
 }
 
 fn Model.choices_given(self, pair: Pair, matches: [Match]) -> Choices {
-  var source = pair.source.map(token => id_of(@sources, token))
-  var target = pair.target.map(token => id_of(@targets, token))
+  proved require are_matches_of(pair, matches)
 
-  // Like an unknown token, a matched one keeps its position, and neither chooses nor is chosen.
-  for one in matches {
-    source[one.source.start..one.source.end].fill(none)
-    target[one.target.start..one.target.end].fill(none)
-  }
+  claim @may_choose(pair, matches, result)
 
+  source = unmatched_ids(@sources, pair.source, matches.map(one => one.source))
+  target = unmatched_ids(@targets, pair.target, matches.map(one => one.target))
   Choices {
     forward: matching.linked(chosen_links(@forward, source, target, @options), matches),
     backward: matching.linked(chosen_links(@backward, target, source, @options).flipped(), matches),
   }
+}
+
+// Like an unknown token, a matched one has no id, so it keeps its position, but neither chooses nor
+// is chosen.
+fn unmatched_ids(vocabulary: Vocabulary, tokens: [Text], matched: [Span]) -> List<TokenId?> {
+  claim result.size == tokens.size
+  claim every at, id in result {
+    id is none
+      or (id == id_of(vocabulary, tokens[at])
+        and every span in matched { not alignment.lies_in(at, span) })
+  }
+
+  var ids = tokens.map(token => id_of(vocabulary, token))
+  for span in matched { ids[span.start..span.end].fill(none) }
+  ids
 }
 
 fn chosen_links(
@@ -228,12 +250,15 @@ pub fn Model.align(self, pair: Pair) -> Alignment {
   }
 
   claim @supports(pair, result)
+  claim keeps(result, @matches(pair)) and keeps_whole(result, @matches(pair))
 
   // So all that's claimed of growing holds here, and the forward direction goes first.
   claim result == Alignment.grow(chosen.forward, chosen.backward)
 
   choices = @choices(pair)
-  Alignment.grow(choices.forward, choices.backward)
+  grown = Alignment.grow(choices.forward, choices.backward)
+  proof matching.kept_matches_are_whole(grown, @matches(pair))
+  grown
 }
 
 // Aligns each pair, on all of the cores.

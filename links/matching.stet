@@ -1,7 +1,7 @@
 // The spans of one pair that are known to correspond. Everything here works on positions, and never
 // sees a token.
 
-import ./alignment { Alignment, Link, Span }
+import ./alignment { Alignment, Link, PhrasePair, Span, lies_in }
 
 pub type Origin = hand | glossary | copy
 
@@ -35,8 +35,18 @@ pub InvalidMatch is Shown {
 // Returns the matches in source order, or fails with the first that can't be one.
 pub fn from_hand(given: [HandMatch], source_size: Size, target_size: Size) -> List<Match>
     fails InvalidMatch {
+  claim succeeds == can_be_matches(given, source_size, target_size)
+  claim if succeeds {
+    are_valid(result, source_size, target_size) and is_in_source_order(result)
+  }
+
+  claim if succeeds { is_permutation(result, given.map(one => by_hand(one))) }
+
   var matching = Matching.new(source_size, target_size)
   for index, offender in given {
+    invariant matching.matches == given[..index].map(one => by_hand(one))
+    invariant matching.is_for(source_size, target_size)
+
     one = Match { source: offender.source, target: offender.target, origin: :hand }
     if matching.problem(one) is some(problem) { fail InvalidMatch { index, offender, problem } }
     matching.add(one)
@@ -46,7 +56,24 @@ pub fn from_hand(given: [HandMatch], source_size: Size, target_size: Size) -> Li
 }
 
 // The matches that have been found so far, and which tokens of each side they've taken.
-pub type Matching { matches: List<Match>, sources: List<Bool>, targets: List<Bool> }
+pub type Matching { pub readonly matches: List<Match>, sources: List<Bool>, targets: List<Bool> }
+  claim are_valid(@matches, @sources.size, @targets.size)
+  claim every at, is_taken in @sources {
+    is_taken == any one in @matches { lies_in(at, one.source) }
+  }
+  claim every at, is_taken in @targets {
+    is_taken == any one in @matches { lies_in(at, one.target) }
+  }
+
+pub spec fn Matching.is_for(self, source_size: Int, target_size: Int) -> Bool {
+  @sources.size == source_size and @targets.size == target_size
+}
+
+pub spec fn Matching.has_room_for(self, one: Match) -> Bool {
+  fits(one.source, @sources.size)
+    and fits(one.target, @targets.size)
+    and every other in @matches { share_no_token(other, one) }
+}
 
 pub fn Matching.new(source_size: Size, target_size: Size) -> Matching {
   Matching {
@@ -57,9 +84,18 @@ pub fn Matching.new(source_size: Size, target_size: Size) -> Matching {
 }
 
 fn Matching.problem(self, one: Match) -> MatchProblem? {
+  claim (result is none) == @has_room_for(one)
+
   if one.source.start >= one.source.end or one.target.start >= one.target.end { return :empty }
   if not (is_within(one.source, @sources.size) and is_within(one.target, @targets.size)) {
     return :out_of_range
+  }
+
+  // If two spans overlap, the later start is in both.
+  prove every other in @matches {
+    (are_apart(other.source, one.source) or @sources[max(other.source.start, one.source.start)])
+      and (are_apart(other.target, one.target)
+        or @targets[max(other.target.start, one.target.start)])
   }
 
   if is_free(one.source, @sources) and is_free(one.target, @targets) { none } else { :shares_token }
@@ -70,6 +106,10 @@ fn is_within(span: Span, size: Size) -> Bool { 0 <= span.start and span.end <= s
 fn is_free(span: Span, taken: [Bool]) -> Bool { not taken[span.start..span.end].has(true) }
 
 pub fn Matching.add(edit self, one: Match) {
+  proved require @has_room_for(one)
+
+  claim @matches == old @matches + [one] and @is_for(old @sources.size, old @targets.size)
+
   @matches.push(one)
   @sources[one.source.start..one.source.end].fill(true)
   @targets[one.target.start..one.target.end].fill(true)
@@ -78,16 +118,58 @@ pub fn Matching.add(edit self, one: Match) {
 // Takes all of two terms' occurrences, from the left. If equally many are available on both sides,
 // it matches those in order.
 pub fn Matching.add_in_order(edit self, sources: [Span], targets: [Span], origin: Origin) {
+  proved require every span in sources { span.start < span.end }
+  proved require every span in targets { span.start < span.end }
+  proved require origin is not :hand
+
+  claim @is_for(old @sources.size, old @targets.size)
+  claim extends(@matches, old @matches)
+
   free_sources = available(sources, @sources)
   free_targets = available(targets, @targets)
   if free_sources.size != free_targets.size { return }
-  for at, source in free_sources { @add(Match { source, target: free_targets[at], origin }) }
+
+  prove every other in @matches {
+    every span in free_sources {
+      are_apart(other.source, span) or @sources[max(other.source.start, span.start)]
+    }
+  }
+
+  prove every other in @matches {
+    every span in free_targets {
+      are_apart(other.target, span) or @targets[max(other.target.start, span.start)]
+    }
+  }
+
+  for at, source in free_sources {
+    invariant @is_for(old @sources.size, old @targets.size) and extends(@matches, old @matches)
+    invariant every later in at..free_sources.size {
+      every other in @matches {
+        are_apart(other.source, free_sources[later])
+          and are_apart(other.target, free_targets[later])
+      }
+    }
+
+    @add(Match { source, target: free_targets[at], origin })
+  }
 }
 
 // Leaves out each span that has a matched token, or overlaps one that was kept before it.
 fn available(spans: [Span], taken: [Bool]) -> List<Span> {
+  proved require every span in spans { span.start < span.end }
+
+  claim every span in result {
+    fits(span, taken.size) and every at in span.start..span.end { not taken[at] }
+  }
+
+  claim every j, later in result {
+    every span in result[..j] { span.end <= later.start }
+  }
+
   var kept = List<Span>(), end = 0
   for span in spans {
+    invariant every done in kept { done.end <= end }
+
     if span.start >= end and is_free(span, taken) {
       kept.push(span)
       end = span.end
@@ -97,20 +179,210 @@ fn available(spans: [Span], taken: [Bool]) -> List<Span> {
   kept
 }
 
-pub fn Matching.in_source_order(self) -> List<Match> { @matches.sorted_by(one => one.source.start) }
+pub fn Matching.in_source_order(self) -> List<Match> {
+  claim is_permutation(result, @matches)
+  claim are_valid(result, @sources.size, @targets.size) and is_in_source_order(result)
+
+  @matches.sorted_by(one => one.source.start)
+}
+
+fn Match.links(self) -> List<Link> {
+  claim every link: Link {
+    result.has(link) == (lies_in(link.source, @source) and lies_in(link.target, @target))
+  }
+
+  var links = List<Link>()
+  for source in @source.start..@source.end {
+    invariant every link: Link {
+      links.has(link) == (@source.start <= link.source < source and lies_in(link.target, @target))
+    }
+
+    for target in @target.start..@target.end {
+      invariant every link: Link {
+        links.has(link)
+          == ((@source.start <= link.source < source and lies_in(link.target, @target))
+            or (link.source == source and @target.start <= link.target < target))
+      }
+
+      links.push(Link { source, target })
+    }
+  }
+
+  links
+}
 
 // Adds every link between each match's two spans.
 pub fn linked(take others: Alignment, matches: [Match]) -> Alignment {
+  claim result.source_size == (old others).source_size
+    and result.target_size == (old others).target_size
+  claim every link: Link {
+    result.links.has(link) == ((old others).links.has(link) or is_matched(link, matches))
+  }
+
   if matches.is_empty() { return others }
 
   var links = copy others.links
-  for one in matches {
-    for source in one.source.start..one.source.end {
-      for target in one.target.start..one.target.end { links.push(Link { source, target }) }
+  for at, one in matches {
+    invariant every link: Link {
+      links.has(link) == (others.links.has(link) or is_matched(link, matches[..at]))
     }
+
+    links.append(one.links())
   }
 
   Alignment.new(others.source_size, others.target_size, links) catch _ {
     panic("a match lies within its pair")
   }
+}
+
+// The claims are written in terms of these definitions, which share nothing with the code.
+
+// It isn't empty, and it's within its side.
+pub spec fn fits(span: Span, size: Int) -> Bool { 0 <= span.start < span.end <= size }
+
+pub spec fn are_apart(a: Span, b: Span) -> Bool { a.end <= b.start or b.end <= a.start }
+
+pub spec fn share_no_token(a: Match, b: Match) -> Bool {
+  are_apart(a.source, b.source) and are_apart(a.target, b.target)
+}
+
+pub spec fn are_valid(matches: [Match], source_size: Int, target_size: Int) -> Bool {
+  (every one in matches {
+    fits(one.source, source_size) and fits(one.target, target_size)
+  })
+    and every j, b in matches {
+      every i, a in matches { i == j or share_no_token(a, b) }
+    }
+}
+
+pub spec fn can_be_matches(given: [HandMatch], source_size: Int, target_size: Int) -> Bool {
+  are_valid(given.map(one => by_hand(one)), source_size, target_size)
+}
+
+pub spec fn is_in_source_order(matches: [Match]) -> Bool {
+  every at in 1..matches.size { matches[at - 1].source.start <= matches[at].source.start }
+}
+
+pub spec fn by_hand(given: HandMatch) -> Match {
+  Match { source: given.source, target: given.target, origin: :hand }
+}
+
+// The earlier matches are all still there, and none of the others is said to be by hand.
+pub spec fn extends(matches: [Match], earlier: [Match]) -> Bool {
+  (every one in earlier { matches.has(one) })
+    and every one in matches { earlier.has(one) or one.origin is not :hand }
+}
+
+// The link joins the two spans of a match.
+pub spec fn is_matched(link: Link, matches: [Match]) -> Bool {
+  any one in matches {
+    lies_in(link.source, one.source) and lies_in(link.target, one.target)
+  }
+}
+
+// It has every link between each match's two spans, and no other link touches a matched token.
+pub spec fn keeps(found: Alignment, matches: [Match]) -> Bool {
+  (every link: Link {
+    if is_matched(link, matches) { found.links.has(link) }
+  }) and every one in matches { found.is_closed(one.source, one.target) }
+}
+
+// What a user relies on. Each match is carried to exactly its counterpart, either way, and a phrase
+// pair of any size has all of it or none of it.
+pub spec fn keeps_whole(found: Alignment, matches: [Match]) -> Bool {
+  every one in matches {
+    found.carry(one.source) == :placed(one.target)
+      and found.flipped().carry(one.target) == :placed(one.source)
+      and every phrase: PhrasePair {
+        every max_size: Int {
+          if found.is_phrase(phrase, max_size) { has_all_or_none(phrase, one) }
+        }
+      }
+  }
+}
+
+pub spec fn has_all_or_none(phrase: PhrasePair, one: Match) -> Bool {
+  (holds(phrase.source, one.source) and holds(phrase.target, one.target))
+    or (are_apart(phrase.source, one.source) and are_apart(phrase.target, one.target))
+}
+
+spec fn holds(outer: Span, inner: Span) -> Bool {
+  outer.start <= inner.start and inner.end <= outer.end
+}
+
+pub proof fn kept_matches_are_whole(found: Alignment, matches: [Match]) {
+  require are_valid(matches, found.source_size, found.target_size), keeps(found, matches)
+
+  claim keeps_whole(found, matches)
+
+  prove every one in matches {
+    found.carry(one.source) == :placed(one.target)
+      and found.flipped().carry(one.target) == :placed(one.source)
+  } by {
+    carried_exactly(found, one.source, one.target)
+    flipping_keeps_blocks(found, one.source, one.target)
+    carried_exactly(found.flipped(), one.target, one.source)
+  }
+
+  prove every one in matches {
+    every phrase: PhrasePair {
+      if found.is_closed(phrase.source, phrase.target)
+          and phrase.source.start < phrase.source.end
+          and phrase.target.start < phrase.target.end {
+        has_all_or_none(phrase, one)
+      }
+    }
+  } by {
+    never_split(found, one, phrase)
+  }
+}
+
+// Every link between the two spans is there, and they have no others.
+spec fn is_block(found: Alignment, source: Span, target: Span) -> Bool {
+  fits(source, found.source_size)
+    and fits(target, found.target_size)
+    and found.is_closed(source, target)
+    and every link: Link {
+      if lies_in(link.source, source) and lies_in(link.target, target) { found.links.has(link) }
+    }
+}
+
+proof fn flipping_keeps_blocks(found: Alignment, source: Span, target: Span) {
+  require is_block(found, source, target)
+
+  claim is_block(found.flipped(), target, source)
+
+  prove every link: Link {
+    if lies_in(link.source, target) and lies_in(link.target, source) {
+      found.links.has(Link { source: link.target, target: link.source })
+        and found.flipped().links.has(link)
+    }
+  }
+}
+
+proof fn carried_exactly(found: Alignment, source: Span, target: Span) {
+  require is_block(found, source, target)
+
+  claim found.carry(source) == :placed(target)
+
+  prove found.links.has(Link { source: source.start, target: target.start })
+  prove found.links.has(Link { source: source.start, target: target.end - 1 })
+}
+
+proof fn never_split(found: Alignment, one: Match, phrase: PhrasePair) {
+  require is_block(found, one.source, one.target)
+
+  claim if found.is_closed(phrase.source, phrase.target)
+      and phrase.source.start < phrase.source.end
+      and phrase.target.start < phrase.target.end {
+    has_all_or_none(phrase, one)
+  }
+
+  source = min(max(one.source.start, phrase.source.start), one.source.end - 1)
+  target = min(max(one.target.start, phrase.target.start), one.target.end - 1)
+  prove found.links.has(Link { source, target })
+  prove found.links.has(Link { source, target: one.target.start })
+  prove found.links.has(Link { source, target: one.target.end - 1 })
+  prove found.links.has(Link { source: one.source.start, target })
+  prove found.links.has(Link { source: one.source.end - 1, target })
 }

@@ -76,7 +76,7 @@ fn Alignment.leads_back_inside(self, source: Span, target: Span) -> Bool {
 
 // The claims are written in terms of these definitions, which share nothing with the code.
 
-spec fn lies_in(position: Int, span: Span) -> Bool { span.start <= position < span.end }
+pub spec fn lies_in(position: Int, span: Span) -> Bool { span.start <= position < span.end }
 
 // The target span has all of the source span's links, and begins and ends with one of them.
 pub spec fn Alignment.is_cover(self, source: Span, target: Span) -> Bool {
