@@ -45,7 +45,6 @@ pub fn from_hand(given: [HandMatch], source_size: Size, target_size: Size) -> Li
   var matching = Matching.new(source_size, target_size)
   for index, offender in given {
     invariant matching.matches == given[..index].map(one => by_hand(one))
-    invariant matching.is_for(source_size, target_size)
 
     one = Match { source: offender.source, target: offender.target, origin: :hand }
     if matching.problem(one) is some(problem) { fail InvalidMatch { index, offender, problem } }
@@ -129,6 +128,7 @@ pub fn Matching.add_in_order(edit self, sources: [Span], targets: [Span], origin
   free_targets = available(targets, @targets)
   if free_sources.size != free_targets.size { return }
 
+  // If two spans overlap, the later start is in both.
   prove every other in @matches {
     every span in free_sources {
       are_apart(other.source, span) or @sources[max(other.source.start, span.start)]
@@ -141,17 +141,7 @@ pub fn Matching.add_in_order(edit self, sources: [Span], targets: [Span], origin
     }
   }
 
-  for at, source in free_sources {
-    invariant @is_for(old @sources.size, old @targets.size) and extends(@matches, old @matches)
-    invariant every later in at..free_sources.size {
-      every other in @matches {
-        are_apart(other.source, free_sources[later])
-          and are_apart(other.target, free_targets[later])
-      }
-    }
-
-    @add(Match { source, target: free_targets[at], origin })
-  }
+  for at, source in free_sources { @add(Match { source, target: free_targets[at], origin }) }
 }
 
 // Leaves out each span that has a matched token, or overlaps one that was kept before it.
@@ -193,19 +183,7 @@ fn Match.links(self) -> List<Link> {
 
   var links = List<Link>()
   for source in @source.start..@source.end {
-    invariant every link: Link {
-      links.has(link) == (@source.start <= link.source < source and lies_in(link.target, @target))
-    }
-
-    for target in @target.start..@target.end {
-      invariant every link: Link {
-        links.has(link)
-          == ((@source.start <= link.source < source and lies_in(link.target, @target))
-            or (link.source == source and @target.start <= link.target < target))
-      }
-
-      links.push(Link { source, target })
-    }
+    for target in @target.start..@target.end { links.push(Link { source, target }) }
   }
 
   links
@@ -222,13 +200,7 @@ pub fn linked(take others: Alignment, matches: [Match]) -> Alignment {
   if matches.is_empty() { return others }
 
   var links = copy others.links
-  for at, one in matches {
-    invariant every link: Link {
-      links.has(link) == (others.links.has(link) or is_matched(link, matches[..at]))
-    }
-
-    links.append(one.links())
-  }
+  for one in matches { links.append(one.links()) }
 
   Alignment.new(others.source_size, others.target_size, links) catch _ {
     panic("a match lies within its pair")
@@ -320,6 +292,8 @@ pub proof fn kept_matches_are_whole(found: Alignment, matches: [Match]) {
       and found.flipped().carry(one.target) == :placed(one.source)
   } by {
     carried_exactly(found, one.source, one.target)
+
+    // Carrying back is the same, from the other side.
     flipping_keeps_blocks(found, one.source, one.target)
     carried_exactly(found.flipped(), one.target, one.source)
   }
@@ -378,9 +352,10 @@ proof fn never_split(found: Alignment, one: Match, phrase: PhrasePair) {
     has_all_or_none(phrase, one)
   }
 
+  // If the phrase has any token of the match, it has one of these two. Each is linked to both ends
+  // of the other span, and no link leaves a phrase.
   source = min(max(one.source.start, phrase.source.start), one.source.end - 1)
   target = min(max(one.target.start, phrase.target.start), one.target.end - 1)
-  prove found.links.has(Link { source, target })
   prove found.links.has(Link { source, target: one.target.start })
   prove found.links.has(Link { source, target: one.target.end - 1 })
   prove found.links.has(Link { source: one.source.start, target })
