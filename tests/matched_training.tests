@@ -76,6 +76,30 @@ test "with matches, extreme options still give probabilities" (annotations: Anno
   }
 }
 
+// Each pair's matches cross it from end to end, or leave some tokens with nothing unmatched across
+// from them, so the only ways left to share a token are the least likely ones.
+test "with matches, extreme options give probabilities for long and lopsided pairs too" {
+  long = List.filled_by(40, at => "w{at % 13}")
+  both = Pair { source: long, target: long.reversed() }
+  pairs = [
+    both.annotated([hand(0, 1, 39, 40), hand(39, 40, 0, 1)]),
+    both.annotated([hand(1, 40, 0, 39)]),
+    both.annotated([hand(0, 1, 0, 40)]),
+    Pair { source: ["w0"], target: long }.annotated([hand(0, 1, 39, 40)]),
+    Pair { source: [], target: long }.annotated([]),
+  ]
+
+  options = Options {
+    rounds: 300,
+    unlinked_chance: each(0.0, 5e-324, 1e-200, 0.9999999999999999),
+    position_preference: each(0.0, 100.0),
+  }
+
+  lexicon = train_annotated(pairs, options).lexicon()
+  expect is_close(lexicon.sum(entry => entry.forward), 13.0)
+  expect is_close(lexicon.sum(entry => entry.backward), 13.0)
+}
+
 test "pairs with no hand matches train as plain ones do, to the last digit" (sketches: Sketches) {
   pairs = pairs_of(sketches)
   options = Options { position_preference: each(0.0, 4.0) }
