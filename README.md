@@ -34,6 +34,53 @@ fn main() {
 
 demo/main.stet is a longer example.
 
+## Telling it what you know
+A *match* is a source span and a target span of one pair that are known to correspond. It's linked
+as a whole, always carried to exactly its counterpart, and never split by a phrase. Training learns
+from matches too. They're found in this order, and no two share a token:
+1. **By hand,** in one pair.
+2. **From a glossary,** longest entry first. An entry matches only where its two terms occur equally
+   often among the tokens that aren't matched yet, and then in order.
+3. **As copies.** With `copies: :on`, each token acts as an entry for itself, which suits
+   placeholders and numbers. `:all_but` lists exceptions, and the default is `:off`.
+
+```stet
+import local/wordalign { Glossary, HandMatch, Pair, Span }
+
+fn main() {
+  pairs = [
+    Pair.of_words("the house", "la maison"),
+    Pair.of_words("the database", "la base de données"),
+    Pair.of_words("a house", "une maison"),
+  ]
+
+  // The model keeps the glossary and the copies. The French "a" isn't the English one.
+  glossary = Glossary.new([Pair.of_words("database", "base de données")])
+  model = wordalign.train(pairs, glossary: glossary, copies: :all_but(["a"]))
+
+  pair = Pair.of_words("the %s database failed", "échec de la base de données %s")
+  Console.print("{model.align(pair)}")  // 0-2 1-6 2-3 2-4 2-5
+  for found in model.matches(pair) {
+    words = pair.target[found.target.start..found.target.end].join(" ")
+    Console.print("{words}: {found.origin}")  // %s: copy, then base de données: glossary
+  }
+
+  // A correction: "failed" is "échec".
+  fix = HandMatch { source: Span { start: 3, end: 4 }, target: Span { start: 0, end: 1 } }
+  corrected = pair.annotated([fix]) catch error {
+    Console.print("{error}")  // As in "the match 3..5 to 0..1 points outside its pair".
+    return
+  }
+
+  Console.print("{model.align_annotated(corrected)}")  // 0-2 1-6 2-3 2-4 2-5 3-0
+
+  // Trained on the correction, a model applies it to other pairs.
+  lessons = pairs.map(plain => plain.annotated([])) + [corrected]
+  taught = wordalign.train_annotated(lessons, glossary: glossary, copies: :all_but(["a"]))
+  Console.print("{taught.align(Pair.of_words("%d failed", "échec %d"))}")  // 0-1 1-0
+}
+```
+
 ## Calls
 Tokens are compared exactly, so fold case and split off punctuation first if you need to.
 `Pair.of_words` splits at ASCII whitespace, and `Pair { source, target }` takes tokens of your own.
@@ -41,10 +88,14 @@ Positions start at 0, and a span doesn't include its end.
 
 | Call | What it returns |
 |-|-|
-| `train(pairs, options)` | A model, trained in both directions. |
+| `train(pairs, options, glossary, copies)` | A model, trained in both directions. |
+| `Glossary.new(entries)` | A glossary, from Pairs of terms. It fails with `EmptyTerm`, which has the entry and its index. |
+| `pair.annotated(hand_matches)` | An `AnnotatedPair`. It fails with `InvalidMatch`, which has the first match that's empty, out of range or shares a token with an earlier one, its index, and which of those is wrong. |
+| `model.matches(pair)` | A pair's matches in source order, each with its origin: `:hand`, `:glossary` or `:copy`. |
+| `train_annotated`, and a model's `matches_annotated`, `align_annotated`, `align_all_annotated`, `choices_annotated` and `phrase_table_annotated` | The same as the plain calls, for AnnotatedPairs. |
 | `model.lexicon(min_score)` | The tokens that were seen together, best first. Each entry has its probability in each direction, and a score from 0 to 1 that's high if both agree and the tokens shared many pairs. One shared pair scores at most 0.5. |
 | `model.translations(source, min_score)`, `model.entry(source, target)` | The entries for one source token, or a single entry. |
-| `model.align(pair)`, `model.align_all(pairs)` | The links of a pair, which may be a new one. Tokens may stay unlinked, and unknown ones always do. |
+| `model.align(pair)`, `model.align_all(pairs)` | The links of a pair, which may be a new one. Tokens may stay unlinked, and unknown ones always do, unless they're matched. |
 | `model.choices(pair)` | The links that each direction chose, before they were combined. |
 | `model.phrase_table(pairs, min_count, options)` | The phrase pairs of many pairs, commonest first, with how consistently each goes together. |
 | `alignment.phrases(options)` | The phrase pairs of one pair, as spans. |
@@ -66,10 +117,24 @@ table of the phrases that were seen 20 times, in 1.5 GB. A table of all their ph
 twice as long, in 4 GB. A table reads every token of every phrase, so keep `max_size` small for long
 pairs. A model can't be saved, but training again gives the same one.
 
+A glossary of 50,000 words and short terms adds little to those times, and saves time if it matches
+many tokens. But a match has a link for every two of its tokens, so one of whole sentences can take
+about twice as long.
+
 ## What's proved
 Each of these is about calls that return. The package as a whole isn't proved never to panic.
-- **Choices.** In each direction, a token chooses at most one partner. Which one is only tested.
-- **Tokens that never shared a training pair** are never chosen, linked or listed in the lexicon.
+- **Matches.** Hand matches are refused exactly when one is empty, out of range or shares a token
+  with another, and a glossary exactly when a term is empty. A pair's matches are in source order
+  and within the pair, none is empty, and no two share a token. They include all of its hand
+  matches, and with no glossary and no copies, nothing else. What a glossary and copies match is
+  only tested.
+- **A match stays whole.** Both directions choose every link between its spans, and no other link
+  touches its tokens. Each span is carried to exactly the other, as placed, and no phrase pair holds
+  only part of it.
+- **Choices.** In each direction, an unmatched token chooses at most one partner. Which one is only
+  tested.
+- **Tokens that never shared a training pair** are never listed in the lexicon, and outside a match
+  they're never chosen or linked.
 - **Growing.** The final alignment has every link that both directions chose, and none that neither
   chose. A chosen link is left out only if one of its tokens has another link, or if it's next to
   an agreed link, only if both have. A link that one direction chose never joins two tokens that
@@ -97,9 +162,11 @@ Each of these is about calls that return. The package as a whole isn't proved ne
 
 ## What's only tested
 - The probabilities, and which partner each token chooses, ties included, against a plain textbook
-  version. The proofs would also hold of a model that chose no links at all.
+  version. The proofs would also hold of a model that chose no links outside its matches.
+- What a glossary and copies match, and what training learns from matches, against plain versions.
+- That a bad hand match or glossary entry is named in its error, and causes no panic.
 - That training passes its run-time check with extreme options, and that a token's probabilities add
-  up to 1.
+  up to 1, unless matches left it no share at all.
 - That the same pairs and options give the same links and numbers again, and that rounding doesn't
   build up in a large corpus.
 - The rest of the rule for links that only one direction chose, such as which of two rivals is kept,
@@ -107,5 +174,7 @@ Each of these is about calls that return. The package as a whole isn't proved ne
 - The formula for an entry's score, that one stray pair scores at most 0.5, and that no entry is
   listed twice.
 - That `alignment.phrases` takes little time for each span, however long the pair is.
+- That a glossary of 50,000 short entries at most doubles the time to train on and align 100,000
+  pairs.
 - Accuracy at size. On a made-up corpus with known links, test/large.stet expects 99% of them to be
   found, and 99% of those that are found to be true. Real text is harder.
