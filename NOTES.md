@@ -1,10 +1,11 @@
 # Notes
 
 ## Open questions about the spec
-- **What does a match do to a model of 0 rounds?** Two tokens that never got a share have a
-  probability of 0, but with no rounds nothing gets one, and without matches that model has to stay
-  as it is. So all of its links are equally likely, with matches or without. Its matches are still
-  linked.
+- **Is a filler linked if it's part of a match?** The ticket says that a filler is left unlinked,
+  and doesn't mention matches. But rule 9 needs the links of a match such as "of" = "de", and the
+  lexicon would change if fillers stopped matches from being found. A match is something that the
+  user said, and not something learned, so it wins, whether it's by hand, from the glossary or a
+  copy. To keep a filler from being copied, list it in `:all_but` too.
 
 ## Rules that must always hold
 1. A link that both directions chose is always kept.
@@ -15,12 +16,15 @@
 5. A link, a phrase or a carried span never points past the end of its pair.
 6. Two tokens that were never seen together are never listed in the lexicon, and outside a match
    they're never linked.
-7. The same pairs, matches and options always give the same answers, and every probability is a
-   number from 0 to 1.
+7. The same pairs, matches, fillers and options always give the same answers, and every probability
+   is a number from 0 to 1.
 8. Neither span of a match is empty, and no two matches share a token.
 9. A match's span is always carried to exactly its counterpart, as placed, in either direction.
 10. No phrase pair holds only part of a match.
 11. A bad hand match or glossary entry is an error that names it, and never a panic.
+12. Nothing that a model learns ever gets a filler linked. Outside a match, it chooses no partner
+    and no token chooses it.
+13. Fillers don't change what training learns, and with none listed they change no answer.
 
 ## Other rules
 - A link that only one direction chose is kept if it's next to a kept link, diagonals included, and
@@ -51,10 +55,15 @@
 - Of several bad hand matches or glossary entries, the first is reported. A span that ends before it
   starts is empty, and a hand match that's given twice shares its tokens with itself.
 - Both directions choose every link between a match's two spans, and no other link touches a matched
-  token. Any other token chooses among the unmatched ones, by the likelihoods of the whole pair.
+  token. Any other token, unless it's a filler, chooses among the unmatched ones that aren't
+  fillers, by the likelihoods of the whole pair.
+- A filler keeps its position and counts toward its side's length. When tokens choose, the chance
+  that positions would have given to it goes to no other token, nor to being unlinked.
 - In training, positions and lengths are those of the whole pair. A matched token is shared only
   among its match's other side, and is never unlinked. An unmatched one is shared among the
   unmatched tokens and being unlinked, and the chance that positions alone would have given to the
   matched tokens is added to its chance of being unlinked. Choosing adds no such chance.
 - Two tokens that shared a training pair are in the lexicon even if matches always kept them apart,
   with probabilities of 0. A glossary entry alone adds nothing to it.
+- With 0 rounds, all of a model's links are equally likely, with matches or without. Its matches are
+  still linked.
