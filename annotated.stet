@@ -26,6 +26,7 @@ pub fn train_annotated(
   options: Options = Options {},
   glossary: Glossary = Glossary {},
   copies: Copies = :off,
+  fillers: Fillers = Fillers {},
 ) -> Model {
   claim every a: Text {
     every b: Text {
@@ -38,7 +39,7 @@ pub fn train_annotated(
 
   knowledge = Knowledge.new(glossary, copies)
   matches = parallel.map(pairs, one => knowledge.matches(one.pair, one.matches))
-  train_given(pairs.map(one => one.pair), matches, options, knowledge)
+  train_given(pairs.map(one => one.pair), matches, options, knowledge, fillers)
 }
 
 // The same as `matches`, with the pair's hand matches, which are found first.

@@ -46,6 +46,9 @@ pub fn Pair.of_words(source: Str, target: Str) -> Pair {
   }
 }
 
+// Tokens that are never linked, except as part of a match. Each list applies only to its own side.
+pub data Fillers { source: List<Text> = [], target: List<Text> = [] }
+
 // What was learned from some pairs. It doesn't keep the pairs themselves.
 pub type Model {
   sources: Vocabulary,
@@ -55,6 +58,8 @@ pub type Model {
   backward: Direction,
   options: Options,
   knowledge: Knowledge,
+  source_fillers: Set<Text>,
+  target_fillers: Set<Text>,
 }
   claim @forward.is_sorted() and @backward.is_sorted()
   claim every a: TokenId {
@@ -82,12 +87,14 @@ pub spec fn Model.supports_given(self, pair: Pair, matches: [Match], found: Alig
 }
 
 // Trains the two directions separately, each on its own core if there are two. The model keeps the
-// glossary and the choice of copies, for later pairs.
+// glossary, the choice of copies and the fillers, for later pairs. Fillers don't change what's
+// learned.
 pub fn train(
   pairs: [Pair],
   options: Options = Options {},
   glossary: Glossary = Glossary {},
   copies: Copies = :off,
+  fillers: Fillers = Fillers {},
 ) -> Model {
   claim every a: Text {
     every b: Text {
@@ -98,7 +105,8 @@ pub fn train(
   claim result.finds_matches() == (not glossary.is_empty() or copies is not :off)
 
   knowledge = Knowledge.new(glossary, copies)
-  train_given(pairs, parallel.map(pairs, pair => knowledge.matches(pair, [])), options, knowledge)
+  matches = parallel.map(pairs, pair => knowledge.matches(pair, []))
+  train_given(pairs, matches, options, knowledge, fillers)
 }
 
 // There's a list of matches for each pair.
@@ -107,6 +115,7 @@ fn train_given(
   matches: [List<Match>],
   options: Options,
   take knowledge: Knowledge,
+  fillers: Fillers,
 ) -> Model {
   claim every a: Text {
     every b: Text {
@@ -147,6 +156,8 @@ fn train_given(
     backward,
     options,
     knowledge,
+    source_fillers: Set.of(fillers.source),
+    target_fillers: Set.of(fillers.target),
   }
 }
 
@@ -186,17 +197,22 @@ fn Model.choices_given(self, pair: Pair, matches: [Match]) -> Choices {
 
   claim @may_choose(pair, matches, result)
 
-  source = unmatched_ids(@sources, pair.source, matches.map(one => one.source))
-  target = unmatched_ids(@targets, pair.target, matches.map(one => one.target))
+  source = choosable_ids(@sources, @source_fillers, pair.source, matches.map(one => one.source))
+  target = choosable_ids(@targets, @target_fillers, pair.target, matches.map(one => one.target))
   Choices {
     forward: matching.linked(chosen_links(@forward, source, target, @options), matches),
     backward: matching.linked(chosen_links(@backward, target, source, @options).flipped(), matches),
   }
 }
 
-// Like an unknown token, a matched one has no id, so it keeps its position, but neither chooses nor
-// is chosen.
-fn unmatched_ids(vocabulary: Vocabulary, tokens: [Text], matched: [Span]) -> List<TokenId?> {
+// Like an unknown token, a filler or a matched one has no id, so it keeps its position, but neither
+// chooses nor is chosen.
+fn choosable_ids(
+  vocabulary: Vocabulary,
+  fillers: Set<Text>,
+  tokens: [Text],
+  matched: [Span],
+) -> List<TokenId?> {
   claim result.size == tokens.size
   claim every at, id in result {
     id is none
@@ -204,7 +220,7 @@ fn unmatched_ids(vocabulary: Vocabulary, tokens: [Text], matched: [Span]) -> Lis
         and every span in matched { not alignment.lies_in(at, span) })
   }
 
-  var ids = tokens.map(token => id_of(vocabulary, token))
+  var ids = tokens.map(token => if fillers.has(token) { none } else { id_of(vocabulary, token) })
   for span in matched { ids[span.start..span.end].fill(none) }
   ids
 }

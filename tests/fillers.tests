@@ -1,0 +1,108 @@
+import wordalign { Fillers, Model, Pair, train, train_annotated }
+import ./corpora { books, glossary_of, hand, span }
+
+fn files() -> List<Pair> {
+  [
+    Pair.of_words("open file", "ouvrir le fichier"),
+    Pair.of_words("close file", "fermer le fichier"),
+    Pair.of_words("open", "ouvrir"),
+    Pair.of_words("close", "fermer"),
+  ]
+}
+
+fn linked(model: Model, source: Str, target: Str) -> Text {
+  "{model.align(Pair.of_words(source, target))}"
+}
+
+test "a mark on a noun isn't carried to its article, if that's a filler" {
+  pair = Pair.of_words("open file", "ouvrir le fichier")
+  plain = train(files()).align(pair)
+  expect "{plain}" == "0-0 1-1 1-2"
+  expect plain.carry(span(1, 2)) == :placed(span(1, 3))
+
+  alignment = train(files(), fillers: Fillers { target: ["le"] }).align(pair)
+  expect "{alignment}" == "0-0 1-2"
+  expect alignment.carry(span(1, 2)) == :placed(span(2, 3))
+  expect alignment.carry(span(0, 2)) == :placed(span(0, 3))
+  expect alignment.flipped().carry(span(1, 2)) == :unplaced
+}
+
+test "a filler keeps its entries in the lexicon" {
+  model = train(files(), fillers: Fillers { target: ["le"] })
+  expect model.lexicon() == train(files()).lexicon()
+  expect model.lexicon().any(entry => entry.source == "file" and entry.target == "le")
+}
+
+test "a filler can lie inside a phrase of the table, but not at its edge" {
+  phrases = train(files(), fillers: Fillers { target: ["le"] }).phrase_table(files(), min_count: 1)
+  expect phrases.map(one => "{one.source.join(" ")}={one.target.join(" ")} {one.count}") == [
+    "close=fermer 2",
+    "file=fichier 2",
+    "open=ouvrir 2",
+    "close file=fermer le fichier 1",
+    "open file=ouvrir le fichier 1",
+  ]
+}
+
+test "a filler for the other side, in another case, repeated or unknown does nothing" {
+  model = train(files(), fillers: Fillers { source: ["le"], target: ["Le", "zz", "zz"] })
+  expect linked(model, "open file", "ouvrir le fichier") == "0-0 1-1 1-2"
+}
+
+test "a filler's translation takes its next best partner, unless it's a filler too" {
+  one_side = train(books(), fillers: Fillers { source: ["the"] })
+  expect linked(one_side, "the house", "das haus") == "1-0 1-1"
+  expect linked(one_side, "the book", "das buch") == "1-1"
+
+  both_sides = train(books(), fillers: Fillers { source: ["the"], target: ["das"] })
+  expect linked(both_sides, "the house", "das haus") == "1-1"
+  expect linked(both_sides, "the book", "das buch") == "1-1"
+}
+
+test "the fillers in an item's description get no billing code" {
+  pairs = [
+    Pair.of_words("box of gloves", "G1"),
+    Pair.of_words("box of masks", "M2"),
+    Pair.of_words("gloves", "G1"),
+    Pair.of_words("masks", "M2"),
+  ]
+
+  plain = train(pairs).align(pairs[0])
+  expect "{plain}" == "0-0 1-0 2-0"
+  expect plain.carry(span(2, 3)) == :entangled(span(0, 1))
+
+  model = train(pairs, fillers: Fillers { source: ["box", "of"] })
+  expect linked(model, "box of gloves", "G1") == "2-0"
+  expect model.align(pairs[0]).carry(span(2, 3)) == :placed(span(0, 1))
+  expect linked(model, "box of", "G1") == ""
+}
+
+test "a filler keeps its place, so a tie goes by the positions of the whole pair" {
+  model = train([Pair.of_words("a", "x f")], fillers: Fillers { target: ["f"] })
+  choices = model.choices(Pair.of_words("a a", "f f f x"))
+  expect "{choices.forward}" == "1-3"
+  expect "{choices.backward}" == "0-3 1-3"
+}
+
+test "a filler is linked as part of a glossary's match, and nowhere else in the pair" {
+  pairs = [Pair.of_words("list", "liste de"), Pair.of_words("database", "base de données")]
+  glossary = glossary_of("database = base de données")
+  model = train(pairs, glossary: glossary, fillers: Fillers { target: ["de"] })
+  alignment = model.align(Pair.of_words("database list", "liste de base de données"))
+  expect "{alignment}" == "0-2 0-3 0-4 1-0"
+  expect alignment.carry(span(0, 1)) == :placed(span(2, 5))
+}
+
+test "a hand match links a filler, but what it teaches doesn't" {
+  pair = Pair.of_words("the house", "das haus")
+  corrected = pair.annotated([hand(0, 1, 0, 1)])
+  model = train_annotated([corrected], fillers: Fillers { source: ["the"], target: ["das"] })
+  expect "{model.align_annotated(corrected)}" == "0-0 1-1"
+  expect "{model.align(pair)}" == "1-1"
+}
+
+test "a filler is matched with its copy, unless it's an exception too" {
+  fillers = Fillers { source: ["a"], target: ["a"] }
+  expect linked(train([], copies: :on, fillers: fillers), "a 1", "a 1") == "0-0 1-1"
+  expect linked(train([], copies: :all_but(["a"]), fillers: fillers), "a 1", "a 1") == "1-1"
+}
