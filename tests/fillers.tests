@@ -1,5 +1,8 @@
-import wordalign { Fillers, Model, Pair, train, train_annotated }
-import ./corpora { books, glossary_of, hand, span }
+import wordalign { Copies, Fillers, Model, Options, Pair, train, train_annotated }
+import ./corpora {
+  Annotation, Annotations, Sketches, Word, books, glossary_of, hand, pairs_of, span,
+}
+import ./textbook
 
 fn files() -> List<Pair> {
   [
@@ -105,4 +108,75 @@ test "a filler is matched with its copy, unless it's an exception too" {
   fillers = Fillers { source: ["a"], target: ["a"] }
   expect linked(train([], copies: :on, fillers: fillers), "a 1", "a 1") == "0-0 1-1"
   expect linked(train([], copies: :all_but(["a"]), fillers: fillers), "a 1", "a 1") == "1-1"
+}
+
+// A longer list would leave few of the five words to link.
+type Listed = List<Word> where it.size <= 2
+
+fn fillers_of(source: Listed, target: Listed) -> Fillers {
+  Fillers { source: source.map(word => copy word.name), target: target.map(word => copy word.name) }
+}
+
+test "around fillers and matches, each direction chooses what the textbook does" (
+  sketches: Sketches,
+  annotation: Annotation,
+  source: Listed,
+  target: Listed,
+) {
+  pairs = pairs_of(sketches)
+  options = Options { unlinked_chance: each(0.0, 0.3), position_preference: each(0.0, 4.0) }
+  model = train(pairs, options, fillers: fillers_of(source, target))
+  forward_table = textbook.train(pairs, options)
+  backward_table = textbook.train(textbook.swapped(pairs), options)
+  for one in pairs.map(pair => pair.annotated([])) + [annotation.annotated()] {
+    choices = model.choices_annotated(one)
+    expect choices.forward.links
+      == textbook.choose(forward_table, one.pair, options, one.matches, fillers_of(source, target))
+    expect choices.backward.flipped().links == textbook.choose(
+      backward_table,
+      textbook.swapped([one.pair])[0],
+      options,
+      textbook.swapped_matches(one.matches),
+      fillers_of(target, source),
+    )
+  }
+}
+
+test "fillers change neither the matches nor the lexicon, to the last digit" (
+  annotations: Annotations,
+  source: Listed,
+  target: Listed,
+) {
+  annotated = annotations.map(one => one.annotated())
+  pairs = annotated.map(one => one.pair)
+  options = Options { position_preference: 4.0 }
+  glossary = glossary_of("a = b, c d = e")
+  copies = each(Copies.off, Copies.on)
+  fillers = fillers_of(source, target)
+  expect train(pairs, options, glossary, copies, fillers).lexicon()
+    == train(pairs, options, glossary, copies).lexicon()
+
+  model = train_annotated(annotated, options, glossary, copies, fillers)
+  plain = train_annotated(annotated, options, glossary, copies)
+  expect model.lexicon() == plain.lexicon()
+  for one in annotated {
+    expect model.matches_annotated(one) == plain.matches_annotated(one)
+  }
+}
+
+test "no filler is linked in a plain pair, whatever hand matches taught about it" (
+  annotations: Annotations,
+  source: Listed,
+  target: Listed,
+) {
+  annotated = annotations.map(one => one.annotated())
+  pairs = annotated.map(one => one.pair)
+  options = Options { rounds: each(0, 5), unlinked_chance: each(0.0, 0.08) }
+  fillers = fillers_of(source, target)
+  for at, alignment in train_annotated(annotated, options, fillers: fillers).align_all(pairs) {
+    for link in alignment.links {
+      expect not fillers.source.has(pairs[at].source[link.source])
+      expect not fillers.target.has(pairs[at].target[link.target])
+    }
+  }
 }

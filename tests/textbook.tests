@@ -1,6 +1,6 @@
 // One direction, trained the slow and obvious way. It shares no code with the package.
 
-import wordalign { Link, Match, Options, Pair }
+import wordalign { Fillers, Link, Match, Options, Pair }
 
 // The probability of a target token given a source token, or given none.
 pub type Table = Map<(Text?, Text), F64>
@@ -106,8 +106,14 @@ fn origin_weights(table: Table, pair: Pair, at: Int, priors: [F64]) -> List<F64>
 
 // Links each matched target token to all of its match's source, and each other one to its likeliest
 // unmatched origin. A tie goes to staying unlinked, then to the nearest token, and then to the
-// first.
-pub fn choose(table: Table, pair: Pair, options: Options, matches: [Match] = []) -> List<Link> {
+// first. Outside a match, a filler chooses no origin, and is no token's origin.
+pub fn choose(
+  table: Table,
+  pair: Pair,
+  options: Options,
+  matches: [Match] = [],
+  fillers: Fillers = Fillers {},
+) -> List<Link> {
   var links = List<Link>()
   for target in 0..pair.target.size {
     if target_match(matches, target) is some(own) {
@@ -118,9 +124,12 @@ pub fn choose(table: Table, pair: Pair, options: Options, matches: [Match] = [])
       continue
     }
 
+    if fillers.target.has(pair.target[target]) { continue }
+
     var weights = origin_weights(table, pair, target, origin_priors(pair, target, options))
     for source in 0..pair.source.size {
       if source_match(matches, source) is not none { weights[source] = 0.0 }
+      if fillers.source.has(pair.source[source]) { weights[source] = 0.0 }
     }
 
     best = weights.max() else panic("none is always an origin")
