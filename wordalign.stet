@@ -197,22 +197,20 @@ fn Model.choices_given(self, pair: Pair, matches: [Match]) -> Choices {
 
   claim @may_choose(pair, matches, result)
 
-  source = choosable_ids(@sources, @source_fillers, pair.source, matches.map(one => one.source))
-  target = choosable_ids(@targets, @target_fillers, pair.target, matches.map(one => one.target))
+  var source = unmatched_ids(@sources, pair.source, matches.map(one => one.source))
+  var target = unmatched_ids(@targets, pair.target, matches.map(one => one.target))
+  if not @source_fillers.is_empty() { hide_fillers(edit source, pair.source, @source_fillers) }
+  if not @target_fillers.is_empty() { hide_fillers(edit target, pair.target, @target_fillers) }
+
   Choices {
     forward: matching.linked(chosen_links(@forward, source, target, @options), matches),
     backward: matching.linked(chosen_links(@backward, target, source, @options).flipped(), matches),
   }
 }
 
-// Like an unknown token, a filler or a matched one has no id, so it keeps its position, but neither
-// chooses nor is chosen.
-fn choosable_ids(
-  vocabulary: Vocabulary,
-  fillers: Set<Text>,
-  tokens: [Text],
-  matched: [Span],
-) -> List<TokenId?> {
+// Like an unknown token, a matched one has no id, so it keeps its position, but neither chooses nor
+// is chosen.
+fn unmatched_ids(vocabulary: Vocabulary, tokens: [Text], matched: [Span]) -> List<TokenId?> {
   claim result.size == tokens.size
   claim every at, id in result {
     id is none
@@ -220,9 +218,16 @@ fn choosable_ids(
         and every span in matched { not alignment.lies_in(at, span) })
   }
 
-  var ids = tokens.map(token => if fillers.has(token) { none } else { id_of(vocabulary, token) })
+  var ids = tokens.map(token => id_of(vocabulary, token))
   for span in matched { ids[span.start..span.end].fill(none) }
   ids
+}
+
+// Takes away each filler's id, to the same effect.
+fn hide_fillers(edit ids: [TokenId?], tokens: [Text], fillers: Set<Text>) {
+  for at, token in tokens {
+    if fillers.has(token) { ids[at] = none }
+  }
 }
 
 fn chosen_links(
