@@ -36,6 +36,7 @@ pub fn train_annotated(
   }
 
   claim result.finds_matches() == (not glossary.is_empty() or copies is not :off)
+  claim result.has_fillers(fillers)
 
   knowledge = Knowledge.new(glossary, copies)
   matches = parallel.map(pairs, one => knowledge.matches(one.pair, one.matches))
@@ -63,6 +64,7 @@ pub fn Model.align_annotated(self, annotated: AnnotatedPair) -> Alignment {
   spec chosen = @choices_annotated(annotated)
 
   claim @supports_given(annotated.pair, matches, result)
+  claim @skips_fillers(annotated.pair, matches, result)
   claim keeps(result, matches) and keeps_whole(result, matches)
 
   // So all that's claimed of growing holds here too.

@@ -86,6 +86,25 @@ pub spec fn Model.supports_given(self, pair: Pair, matches: [Match], found: Alig
     }
 }
 
+// The model's fillers are just these, each on its own side.
+pub spec fn Model.has_fillers(self, fillers: Fillers) -> Bool {
+  every token: Text {
+    @source_fillers.has(token) == fillers.source.has(token)
+      and @target_fillers.has(token) == fillers.target.has(token)
+  }
+}
+
+// Each link is in one of the matches, or has a filler at neither end.
+pub spec fn Model.skips_fillers(self, pair: Pair, matches: [Match], found: Alignment) -> Bool {
+  found.source_size == pair.source.size
+    and found.target_size == pair.target.size
+    and every link in found.links {
+      is_matched(link, matches)
+        or not (@source_fillers.has(pair.source[link.source])
+          or @target_fillers.has(pair.target[link.target]))
+    }
+}
+
 // Trains the two directions separately, each on its own core if there are two. The model keeps the
 // glossary, the choice of copies and the fillers, for later pairs. Fillers don't change what's
 // learned.
@@ -103,6 +122,7 @@ pub fn train(
   }
 
   claim result.finds_matches() == (not glossary.is_empty() or copies is not :off)
+  claim result.has_fillers(fillers)
 
   knowledge = Knowledge.new(glossary, copies)
   matches = parallel.map(pairs, pair => knowledge.matches(pair, []))
@@ -124,6 +144,7 @@ fn train_given(
   }
 
   claim identical(result.knowledge, old knowledge)
+  claim result.has_fillers(fillers)
 
   var source = Side.new(), target = Side.new()
   for at, pair in pairs {
@@ -170,12 +191,15 @@ pub data Choices {
 }
 
 // Both directions have all of each match's links, and no other link touches a matched token. Any
-// other token chooses at most one partner, and only one that it was seen with.
+// other token chooses at most one partner, only one that it was seen with, and only if neither is a
+// filler.
 pub spec fn Model.may_choose(self, pair: Pair, matches: [Match], chosen: Choices) -> Bool {
   keeps(chosen.forward, matches)
     and keeps(chosen.backward, matches)
     and @supports_given(pair, matches, chosen.forward)
     and @supports_given(pair, matches, chosen.backward)
+    and @skips_fillers(pair, matches, chosen.forward)
+    and @skips_fillers(pair, matches, chosen.backward)
     and (every a in chosen.forward.links {
       every b in chosen.forward.links { a.target != b.target or a == b or is_matched(a, matches) }
     })
@@ -225,6 +249,12 @@ fn unmatched_ids(vocabulary: Vocabulary, tokens: [Text], matched: [Span]) -> Lis
 
 // Takes away each filler's id, to the same effect.
 fn hide_fillers(edit ids: [TokenId?], tokens: [Text], fillers: Set<Text>) {
+  proved require ids.size == tokens.size
+
+  claim every at, token in tokens {
+    ids[at] == if fillers.has(token) { none } else { (old ids)[at] }
+  }
+
   for at, token in tokens {
     if fillers.has(token) { ids[at] = none }
   }
@@ -271,6 +301,7 @@ pub fn Model.align(self, pair: Pair) -> Alignment {
   }
 
   claim @supports(pair, result)
+  claim @skips_fillers(pair, @matches(pair), result)
   claim keeps(result, @matches(pair)) and keeps_whole(result, @matches(pair))
 
   // So all that's claimed of growing holds here, and the forward direction goes first.
@@ -287,6 +318,7 @@ pub fn Model.align_all(self, pairs: [Pair]) -> List<Alignment> {
   claim result.size == pairs.size
   claim every at, pair in pairs { result[at] == @align(pair) }
   claim every at, pair in pairs { @supports(pair, result[at]) }
+  claim every at, pair in pairs { @skips_fillers(pair, @matches(pair), result[at]) }
 
   parallel.map(pairs, pair => @align(pair))
 }
