@@ -40,7 +40,7 @@ pub fn train_annotated(
 
   knowledge = Knowledge.new(glossary, copies)
   matches = parallel.map(pairs, one => knowledge.matches(one.pair, one.matches))
-  train_given(pairs.map(one => one.pair), matches, options, knowledge, fillers)
+  train_given(pairs.map(one => one.pair), matches, options, knowledge).with_fillers(fillers)
 }
 
 // The same as `matches`, with the pair's hand matches, which are found first.

@@ -58,8 +58,8 @@ pub type Model {
   backward: Direction,
   options: Options,
   knowledge: Knowledge,
-  source_fillers: Set<Text>,
-  target_fillers: Set<Text>,
+  source_fillers: Set<Text> = Set(),
+  target_fillers: Set<Text> = Set(),
 }
   claim @forward.is_sorted() and @backward.is_sorted()
   claim every a: TokenId {
@@ -126,7 +126,14 @@ pub fn train(
 
   knowledge = Knowledge.new(glossary, copies)
   matches = parallel.map(pairs, pair => knowledge.matches(pair, []))
-  train_given(pairs, matches, options, knowledge, fillers)
+  train_given(pairs, matches, options, knowledge).with_fillers(fillers)
+}
+
+// Fillers are added to a model that's already trained, so training can't depend on them.
+fn Model.with_fillers(take self, fillers: Fillers) -> Model {
+  @source_fillers = Set.of(fillers.source)
+  @target_fillers = Set.of(fillers.target)
+  self
 }
 
 // There's a list of matches for each pair.
@@ -135,7 +142,6 @@ fn train_given(
   matches: [List<Match>],
   options: Options,
   take knowledge: Knowledge,
-  fillers: Fillers,
 ) -> Model {
   claim every a: Text {
     every b: Text {
@@ -144,7 +150,6 @@ fn train_given(
   }
 
   claim identical(result.knowledge, old knowledge)
-  claim result.has_fillers(fillers)
 
   var source = Side.new(), target = Side.new()
   for at, pair in pairs {
@@ -177,8 +182,6 @@ fn train_given(
     backward,
     options,
     knowledge,
-    source_fillers: Set.of(fillers.source),
-    target_fillers: Set.of(fillers.target),
   }
 }
 
@@ -321,4 +324,27 @@ pub fn Model.align_all(self, pairs: [Pair]) -> List<Alignment> {
   claim every at, pair in pairs { @skips_fillers(pair, @matches(pair), result[at]) }
 
   parallel.map(pairs, pair => @align(pair))
+}
+
+// A model has the same lexicon with fillers as without, to the last digit.
+pub proof fn fillers_keep_lexicon(
+  pairs: [Pair],
+  annotated: [AnnotatedPair],
+  options: Options,
+  glossary: Glossary,
+  copies: Copies,
+  fillers: Fillers,
+  min_score: Score,
+) {
+  claim if train(pairs, options, glossary, copies, fillers) returns model {
+    if train(pairs, options, glossary, copies) returns plain {
+      identical(model.lexicon(min_score), plain.lexicon(min_score))
+    }
+  }
+
+  claim if train_annotated(annotated, options, glossary, copies, fillers) returns model {
+    if train_annotated(annotated, options, glossary, copies) returns plain {
+      identical(model.lexicon(min_score), plain.lexicon(min_score))
+    }
+  }
 }
