@@ -3,7 +3,7 @@
 
 pub module
 
-part annotated, glossary, knowledge, lexicon, phrase_table, phrase_tally
+part annotated, fillers, glossary, knowledge, lexicon, phrase_table, phrase_tally
 
 import parallel
 import ./learning/direction { Direction }
@@ -46,9 +46,6 @@ pub fn Pair.of_words(source: Str, target: Str) -> Pair {
   }
 }
 
-// Tokens that are never linked, except as part of a match. Each list applies only to its own side.
-pub data Fillers { source: List<Text> = [], target: List<Text> = [] }
-
 // What was learned from some pairs. It doesn't keep the pairs themselves.
 pub type Model {
   sources: Vocabulary,
@@ -86,25 +83,6 @@ pub spec fn Model.supports_given(self, pair: Pair, matches: [Match], found: Alig
     }
 }
 
-// The model's fillers are just these, each on its own side.
-pub spec fn Model.has_fillers(self, fillers: Fillers) -> Bool {
-  every token: Text {
-    @source_fillers.has(token) == fillers.source.has(token)
-      and @target_fillers.has(token) == fillers.target.has(token)
-  }
-}
-
-// Each link is in one of the matches, or has a filler at neither end.
-pub spec fn Model.skips_fillers(self, pair: Pair, matches: [Match], found: Alignment) -> Bool {
-  found.source_size == pair.source.size
-    and found.target_size == pair.target.size
-    and every link in found.links {
-      is_matched(link, matches)
-        or not (@source_fillers.has(pair.source[link.source])
-          or @target_fillers.has(pair.target[link.target]))
-    }
-}
-
 // Trains the two directions separately, each on its own core if there are two. The model keeps the
 // glossary, the choice of copies and the fillers, for later pairs. Fillers don't change what's
 // learned.
@@ -127,13 +105,6 @@ pub fn train(
   knowledge = Knowledge.new(glossary, copies)
   matches = parallel.map(pairs, pair => knowledge.matches(pair, []))
   train_given(pairs, matches, options, knowledge).with_fillers(fillers)
-}
-
-// Fillers are added to a model that's already trained, so training can't depend on them.
-fn Model.with_fillers(take self, fillers: Fillers) -> Model {
-  @source_fillers = Set.of(fillers.source)
-  @target_fillers = Set.of(fillers.target)
-  self
 }
 
 // There's a list of matches for each pair.
@@ -250,19 +221,6 @@ fn unmatched_ids(vocabulary: Vocabulary, tokens: [Text], matched: [Span]) -> Lis
   ids
 }
 
-// Takes away each filler's id, to the same effect.
-fn hide_fillers(edit ids: [TokenId?], tokens: [Text], fillers: Set<Text>) {
-  proved require ids.size == tokens.size
-
-  claim every at, token in tokens {
-    ids[at] == if fillers.has(token) { none } else { (old ids)[at] }
-  }
-
-  for at, token in tokens {
-    if fillers.has(token) { ids[at] = none }
-  }
-}
-
 fn chosen_links(
   direction: Direction,
   from: [TokenId?],
@@ -324,27 +282,4 @@ pub fn Model.align_all(self, pairs: [Pair]) -> List<Alignment> {
   claim every at, pair in pairs { @skips_fillers(pair, @matches(pair), result[at]) }
 
   parallel.map(pairs, pair => @align(pair))
-}
-
-// A model has the same lexicon with fillers as without, to the last digit.
-pub proof fn fillers_keep_lexicon(
-  pairs: [Pair],
-  annotated: [AnnotatedPair],
-  options: Options,
-  glossary: Glossary,
-  copies: Copies,
-  fillers: Fillers,
-  min_score: Score,
-) {
-  claim if train(pairs, options, glossary, copies, fillers) returns model {
-    if train(pairs, options, glossary, copies) returns plain {
-      identical(model.lexicon(min_score), plain.lexicon(min_score))
-    }
-  }
-
-  claim if train_annotated(annotated, options, glossary, copies, fillers) returns model {
-    if train_annotated(annotated, options, glossary, copies) returns plain {
-      identical(model.lexicon(min_score), plain.lexicon(min_score))
-    }
-  }
 }

@@ -1,0 +1,68 @@
+// Little words with no counterpart, which the user names so that they stay unlinked.
+
+part of wordalign
+
+// Tokens that are never linked, except as part of a match. Each list applies only to its own side.
+pub data Fillers { source: List<Text> = [], target: List<Text> = [] }
+
+// Fillers are added to a model that's already trained, so training can't depend on them.
+fn Model.with_fillers(take self, fillers: Fillers) -> Model {
+  @source_fillers = Set.of(fillers.source)
+  @target_fillers = Set.of(fillers.target)
+  self
+}
+
+// Takes away each filler's id, so that it keeps its position, but neither chooses nor is chosen.
+fn hide_fillers(edit ids: [TokenId?], tokens: [Text], fillers: Set<Text>) {
+  proved require ids.size == tokens.size
+
+  claim every at, token in tokens {
+    ids[at] == if fillers.has(token) { none } else { (old ids)[at] }
+  }
+
+  for at, token in tokens {
+    if fillers.has(token) { ids[at] = none }
+  }
+}
+
+// The model's fillers are just these, each on its own side.
+pub spec fn Model.has_fillers(self, fillers: Fillers) -> Bool {
+  every token: Text {
+    @source_fillers.has(token) == fillers.source.has(token)
+      and @target_fillers.has(token) == fillers.target.has(token)
+  }
+}
+
+// Each link is in one of the matches, or has a filler at neither end.
+pub spec fn Model.skips_fillers(self, pair: Pair, matches: [Match], found: Alignment) -> Bool {
+  found.source_size == pair.source.size
+    and found.target_size == pair.target.size
+    and every link in found.links {
+      is_matched(link, matches)
+        or not (@source_fillers.has(pair.source[link.source])
+          or @target_fillers.has(pair.target[link.target]))
+    }
+}
+
+// A model has the same lexicon with fillers as without, to the last digit.
+pub proof fn fillers_keep_lexicon(
+  pairs: [Pair],
+  annotated: [AnnotatedPair],
+  options: Options,
+  glossary: Glossary,
+  copies: Copies,
+  fillers: Fillers,
+  min_score: Score,
+) {
+  claim if train(pairs, options, glossary, copies, fillers) returns model {
+    if train(pairs, options, glossary, copies) returns plain {
+      identical(model.lexicon(min_score), plain.lexicon(min_score))
+    }
+  }
+
+  claim if train_annotated(annotated, options, glossary, copies, fillers) returns model {
+    if train_annotated(annotated, options, glossary, copies) returns plain {
+      identical(model.lexicon(min_score), plain.lexicon(min_score))
+    }
+  }
+}
