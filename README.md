@@ -81,6 +81,40 @@ fn main() {
 }
 ```
 
+## Leaving filler words unlinked
+Little words with no counterpart cling to their neighbors. List them as *fillers*, for the source
+side, the target side or both, and nothing that the model learns will get them linked. A filler
+keeps its position, so it can still lie inside a phrase or a carried span. The lexicon is the same
+with fillers as without.
+
+```stet
+import local/wordalign { Fillers, Pair }
+
+fn main() {
+  pairs = [
+    Pair.of_words("open file", "ouvrir le fichier"),
+    Pair.of_words("close file", "fermer le fichier"),
+    Pair.of_words("open", "ouvrir"),
+    Pair.of_words("close", "fermer"),
+  ]
+
+  // "file" is linked to both "le" and "fichier".
+  Console.print("{wordalign.train(pairs).align(pairs[0])}")  // 0-0 1-1 1-2
+
+  // The model keeps the fillers, for later pairs too.
+  model = wordalign.train(pairs, fillers: Fillers { target: ["le", "la", "du"] })
+  Console.print("{model.align(pairs[0])}")  // 0-0 1-2
+}
+```
+
+**A word that's listed on one side alone can leave its translation to cling to a neighbor.** If
+"the" is a filler and "das" isn't, "das" takes its next best partner, and "house" is linked to all
+of "das haus". So list both, as in `Fillers { source: ["the"], target: ["das"] }`.
+
+Matches are found as if there were no fillers, and a filler that's part of one is linked with it, as
+"de" is in "database" = "base de données". To keep a filler from being matched with its copy, list
+it in `:all_but` too.
+
 ## Calls
 Tokens are compared exactly, so fold case and split off punctuation first if you need to.
 `Pair.of_words` splits at ASCII whitespace, and `Pair { source, target }` takes tokens of your own.
@@ -88,14 +122,14 @@ Positions start at 0, and a span doesn't include its end.
 
 | Call | What it returns |
 |-|-|
-| `train(pairs, options, glossary, copies)` | A model, trained in both directions. |
+| `train(pairs, options, glossary, copies, fillers)` | A model, trained in both directions. |
 | `Glossary.new(entries)` | A glossary, from Pairs of terms. It fails with `EmptyTerm`, which has the entry and its index. |
 | `pair.annotated(hand_matches)` | An `AnnotatedPair`. It fails with `InvalidMatch`, which has the first match that's empty, out of range or shares a token with an earlier one, its index, and which of those is wrong. |
 | `model.matches(pair)` | A pair's matches in source order, each with its origin: `:hand`, `:glossary` or `:copy`. |
 | `train_annotated`, and a model's `matches_annotated`, `align_annotated`, `align_all_annotated`, `choices_annotated` and `phrase_table_annotated` | The same as the plain calls, for AnnotatedPairs. |
 | `model.lexicon(min_score)` | The tokens that were seen together, best first. Each entry has its probability in each direction, and a score from 0 to 1 that's high if both agree and the tokens shared many pairs. One shared pair scores at most 0.5. |
 | `model.translations(source, min_score)`, `model.entry(source, target)` | The entries for one source token, or a single entry. |
-| `model.align(pair)`, `model.align_all(pairs)` | The links of a pair, which may be a new one. Tokens may stay unlinked, and unknown ones always do, unless they're matched. |
+| `model.align(pair)`, `model.align_all(pairs)` | The links of a pair, which may be a new one. Tokens may stay unlinked, and unknown ones and fillers always do, unless they're matched. |
 | `model.choices(pair)` | The links that each direction chose, before they were combined. |
 | `model.phrase_table(pairs, min_count, options)` | The phrase pairs of many pairs, commonest first, with how consistently each goes together. |
 | `alignment.phrases(options)` | The phrase pairs of one pair, as spans. |
@@ -107,7 +141,7 @@ Positions start at 0, and a span doesn't include its end.
 |-|-|-|
 | `Options.rounds` | 5 | How many times the probabilities are re-estimated. |
 | `Options.position_preference` | 0 | From 0 to 100. Try 4 for languages with a similar word order. |
-| `Options.unlinked_chance` | 0.08 | From 0 to below 1. Raise it if many tokens are fillers, as in item descriptions. Lower it for pairs of more than about 20 tokens, or their commonest words go unlinked. |
+| `Options.unlinked_chance` | 0.08 | From 0 to below 1. Raise it if many tokens have no counterpart, as in item descriptions, and you can't list them as fillers. Lower it for pairs of more than about 20 tokens, or their commonest words go unlinked. |
 | `PhraseOptions.max_size` | 7 | The most tokens on either side of a phrase. |
 | `PhraseOptions.allows_unlinked_edges` | false | Whether a phrase may begin or end with an unlinked token. |
 
@@ -135,6 +169,9 @@ Each of these is about calls that return. The package as a whole isn't proved ne
   tested.
 - **Tokens that never shared a training pair** are never listed in the lexicon, and outside a match
   they're never chosen or linked.
+- **Fillers.** A model keeps exactly the fillers that it was given, each for its own side. Outside a
+  match, a filler never chooses, is never chosen and is never linked. The lexicon has the same
+  entries and numbers with fillers as without. What the other tokens choose instead is only tested.
 - **Growing.** The final alignment has every link that both directions chose, and none that neither
   chose. A chosen link is left out only if one of its tokens has another link, or if it's next to
   an agreed link, only if both have. A link that one direction chose never joins two tokens that
@@ -161,8 +198,10 @@ Each of these is about calls that return. The package as a whole isn't proved ne
   `PositionPreference.of`, `UnlinkedChance.of` or `Score.of`.
 
 ## What's only tested
-- The probabilities, and which partner each token chooses, ties included, against a plain textbook
-  version. The proofs would also hold of a model that chose no links outside its matches.
+- The probabilities, and which partner each token chooses, ties and fillers included, against a
+  plain textbook version. The proofs would also hold of a model that chose no links outside its
+  matches.
+- That fillers don't change a pair's matches.
 - What a glossary and copies match, and what training learns from matches, against plain versions.
 - That a bad hand match or glossary entry is named in its error, and causes no panic.
 - That training passes its run-time check with extreme options, and that a token's probabilities add
