@@ -156,37 +156,42 @@ many tokens. But a match has a link for every two of its tokens, so one of whole
 about twice as long.
 
 ## What's proved
-Each of these is about calls that return. The package as a whole isn't proved never to panic.
-- **Matches.** Hand matches are refused exactly when one is empty, out of range or shares a token
-  with another, and a glossary exactly when a term is empty. A pair's matches are in source order
-  and within the pair, none is empty, and no two share a token. They include all of its hand
-  matches, and with no glossary and no copies, nothing else. What a glossary and copies match is
-  only tested.
+Two gaps apply throughout:
+- **It isn't proved that a model learns the right links.** These rules would also hold of one that
+  linked nothing outside its matches. Its probabilities and scores, whether a token chooses a
+  partner and which one, and what a glossary and copies match, are only tested.
+- **It isn't proved that the package never panics.** Each rule is about calls that return.
+
+The rules:
+- **Bad input.** Hand matches are refused exactly when one is empty, is out of range or shares a
+  token with another. A glossary is refused exactly when a term is empty.
+- **A pair's matches** are in source order and within the pair. None is empty, and no two share a
+  token. They include all of its hand matches, and with no glossary and no copies, nothing else.
 - **A match stays whole.** Both directions choose every link between its spans, and no other link
   touches its tokens. Each span is carried to exactly the other, as placed, and no phrase pair holds
   only part of it.
-- **Choices.** In each direction, an unmatched token chooses at most one partner. Which one is only
-  tested.
-- **Tokens that never shared a training pair** are never listed in the lexicon, and outside a match
-  they're never chosen or linked.
-- **Fillers.** A model keeps exactly the fillers that it was given, each for its own side. Outside a
-  match, a filler never chooses, is never chosen and is never linked. The lexicon has the same
-  entries and numbers with fillers as without. What the other tokens choose instead is only tested.
-- **Growing.** The final alignment has every link that both directions chose, and none that neither
-  chose. A chosen link is left out only if one of its tokens has another link, or if it's next to
-  an agreed link, only if both have. A link that one direction chose never joins two tokens that
-  both have agreed links. `align_all` gives what `align` does for each pair, in order.
+- **Choices.** In each direction, an unmatched token chooses at most one partner.
+- **Tokens that never shared a training pair** are never linked to each other outside a match.
+- **Fillers.** A model keeps exactly the fillers that it was given, each for its own side. A filler
+  is never linked, in either direction, unless it's part of a match, which may be a copy. The
+  lexicon has the same entries and numbers with fillers as without.
+- **The final links** include every link that both directions chose, and none that neither chose.
+  `align_all` gives the same links as `align`, in the order of the pairs.
+- **A link that only one direction chose** is left out if both of its tokens have links that the two
+  directions agree on. It's never left out if both of its tokens would then be unlinked. If it's
+  next to an agreed link, it's never left out if either of them would be.
 - **The lexicon.** Two tokens have an entry exactly when they shared a training pair. `lexicon` and
-  `translations` list just the entries that reach the minimum score, best first, with exactly
-  equal scores in the order of their tokens. The numbers in an entry are only tested.
+  `translations` list just the entries that reach the minimum score, highest first. Entries with
+  exactly equal scores are sorted by their tokens.
 - **A pair's phrases** are exactly those that have a link inside and none leading outside, as far as
-  the options allow. Each comes once, in order.
-- **The phrase table** has exactly the phrases of its pairs' alignments that reach the minimum
-  count, once each. Their counts and shares are right, the shares are from 0 to 1, and they're
-  ordered by count, then by exact consistency, and then by their tokens.
+  the options allow. Each comes once, in order of position.
+- **The phrase table** lists just the phrase pairs that are found at least the minimum number of
+  times in its pairs' links, once each. Each has the right count, and that count's share, from 0 to
+  1, of all the times that its source was found, and its target. The commonest come first, then
+  those with the larger product of the two shares, and ties are sorted by their tokens.
 - **Spans.** One that's in range is reported as unplaced exactly when it has no links. Any other is
-  carried to the shortest span that has all of its links, and is called entangled exactly when that
-  has other links too.
+  carried to the shortest span that has all of its links. It's called entangled exactly when that
+  span is also linked to a token outside the marked one.
 - No link, phrase or carried span points outside its pair.
 
 ## What's checked at run time
@@ -199,8 +204,8 @@ Each of these is about calls that return. The package as a whole isn't proved ne
 
 ## What's only tested
 - The probabilities, and which partner each token chooses, ties and fillers included, against a
-  plain textbook version. The proofs would also hold of a model that chose no links outside its
-  matches.
+  plain textbook version.
+- How `Pair.of_words` splits text into tokens.
 - That fillers don't change a pair's matches.
 - What a glossary and copies match, and what training learns from matches, against plain versions.
 - That a bad hand match or glossary entry is named in its error, and causes no panic.
