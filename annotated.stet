@@ -65,6 +65,7 @@ pub fn Model.align_annotated(self, annotated: AnnotatedPair) -> Alignment {
 
   claim @supports_given(annotated.pair, matches, result)
   claim @skips_fillers(annotated.pair, matches, result)
+  claim @grows_past_fillers(annotated.pair, matches, chosen, result)
   claim keeps(result, matches) and keeps_whole(result, matches)
 
   // So all that's claimed of growing holds here too.

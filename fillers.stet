@@ -44,6 +44,44 @@ pub spec fn Model.skips_fillers(self, pair: Pair, matches: [Match], found: Align
     }
 }
 
+// No token is cut off by fillers. If a chosen link has nothing but unmatched fillers between it and
+// a link that both directions chose, then both of its tokens end up linked.
+pub spec fn Model.grows_past_fillers(
+  self,
+  pair: Pair,
+  matches: [Match],
+  chosen: Choices,
+  found: Alignment,
+) -> Bool {
+  sources = matches.map(one => one.source)
+  targets = matches.map(one => one.target)
+  every link in chosen.forward.links + chosen.backward.links {
+    if any agreed in chosen.forward.links {
+      chosen.backward.links.has(agreed)
+        and only_fillers_between(agreed.source, link.source, pair.source, @source_fillers, sources)
+        and only_fillers_between(agreed.target, link.target, pair.target, @target_fillers, targets)
+    } {
+      has_source(found.links, link) and has_target(found.links, link)
+    }
+  }
+}
+
+spec fn only_fillers_between(
+  a: Int,
+  b: Int,
+  tokens: [Text],
+  fillers: Set<Text>,
+  matched: [Span],
+) -> Bool {
+  every at in min(a, b) + 1..max(a, b) { is_unmatched_filler(at, tokens, fillers, matched) }
+}
+
+spec fn is_unmatched_filler(at: Int, tokens: [Text], fillers: Set<Text>, matched: [Span]) -> Bool {
+  0 <= at < tokens.size
+    and fillers.has(tokens[at])
+    and every span in matched { not alignment.lies_in(at, span) }
+}
+
 // A model has the same lexicon with fillers as without, to the last digit.
 pub proof fn fillers_keep_lexicon(
   pairs: [Pair],

@@ -11,7 +11,7 @@ import ./learning/options as training_options
 import ./learning/probability
 import ./learning/side { Side, TokenId, Vocabulary, id_of }
 import ./learning/training
-import ./links/alignment
+import ./links/alignment { has_source, has_target }
 import ./links/matching { Matching, extends, is_matched, keeps, keeps_whole }
 import ./terms { TermId, Terms }
 
@@ -263,6 +263,7 @@ pub fn Model.align(self, pair: Pair) -> Alignment {
 
   claim @supports(pair, result)
   claim @skips_fillers(pair, @matches(pair), result)
+  claim @grows_past_fillers(pair, @matches(pair), chosen, result)
   claim keeps(result, @matches(pair)) and keeps_whole(result, @matches(pair))
 
   // So all that's claimed of growing holds here, and the forward direction goes first.

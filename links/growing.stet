@@ -167,11 +167,11 @@ fn Growth.fill_in(edit self, candidates: [Link]) {
 
 // The claims are written in terms of these definitions, which share nothing with the code.
 
-spec fn has_source(links: [Link], link: Link) -> Bool {
+pub spec fn has_source(links: [Link], link: Link) -> Bool {
   any other in links { other.source == link.source }
 }
 
-spec fn has_target(links: [Link], link: Link) -> Bool {
+pub spec fn has_target(links: [Link], link: Link) -> Bool {
   any other in links { other.target == link.target }
 }
 

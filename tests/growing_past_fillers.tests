@@ -1,5 +1,6 @@
-import wordalign { Alignment, Fillers, Link, Model, Pair, train }
-import ./corpora { hand, span }
+import random
+import wordalign { Alignment, Fillers, Link, Model, Options, Pair, Span, train }
+import ./corpora { glossary_of, hand, span }
 
 fn password() -> Pair { Pair.of_words("password", "mot de passe") }
 
@@ -43,4 +44,49 @@ test "growing from two directions of your own passes over nothing" {
   (first, last) = (Link { source: 0, target: 0 }, Link { source: 0, target: 2 })
   grown = Alignment.grow(Alignment.new(1, 3, [first, last]), Alignment.new(1, 3, [first]))
   expect "{grown}" == "0-0"
+}
+
+fn drawn_words(edit rng: random.Rng) -> List<Text> {
+  List.filled_by(rng.below(12), _ => "w{rng.below(8)}")
+}
+
+// The positions that are left once the fillers outside matches have been taken out.
+fn remaining(tokens: [Text], fillers: [Text], matched: [Span]) -> List<Int> {
+  List
+    .filled_by(tokens.size, at => at)
+    .filter(at => not fillers.has(tokens[at]) or matched.any(one => one.start <= at < one.end))
+}
+
+fn renumbered(found: Alignment, sources: [Int], targets: [Int]) -> Alignment {
+  Alignment.new(sources.size, targets.size, found.links.map(link => Link {
+    source: sources.find(link.source) else panic("a source filler is linked"),
+    target: targets.find(link.target) else panic("a target filler is linked"),
+  }))
+}
+
+test "a model's links grow as they would with the unmatched fillers taken out" (seed: u32) {
+  var rng = random.new(seed)
+  pairs =
+    List.filled_by(20, _ => Pair { source: drawn_words(edit rng), target: drawn_words(edit rng) })
+
+  fillers = Fillers { source: each([], ["w0", "w1"]), target: each([], ["w1", "w2", "w3"]) }
+  options = Options { position_preference: each(0.0, 4.0) }
+  model = train(pairs, options, glossary_of("w0 = w2, w4 w1 = w5"), fillers: fillers)
+  for pair in pairs {
+    (source, target) = (rng.below(12), rng.below(12))
+    one = pair.annotated([hand(source, source + 1, target, target + 2)]) catch _ {
+      pair.annotated([])
+    }
+
+    matches = model.matches_annotated(one)
+    sources = remaining(pair.source, fillers.source, matches.map(found => found.source))
+    targets = remaining(pair.target, fillers.target, matches.map(found => found.target))
+    choices = model.choices_annotated(one)
+    expect renumbered(model.align_annotated(one), sources, targets) == Alignment.grow(
+      renumbered(choices.forward, sources, targets),
+      renumbered(choices.backward, sources, targets),
+    )
+
+    expect model.align(pair) == model.align_annotated(pair.annotated([]))
+  }
 }
