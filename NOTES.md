@@ -32,6 +32,8 @@
   unlinked, and the forward direction's go first. Nothing grows from those. Of a link's neighbors,
   those that share a token with it are tried before the diagonal ones. This is known as
   grow-diag-final-and.
+- A model grows a pair's links as if its unmatched fillers weren't there, on both sides and in the
+  same order. It passes over no other token, linked or not. `Alignment.grow` passes over none.
 - If a token has two equally likely partners, it chooses the one at the more similar position, and
   then the earlier one. If it's just as likely to be unlinked, it stays unlinked. Likelihoods
   within one part in 10^10 count as equal, so that rounding doesn't settle a tie.

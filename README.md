@@ -84,8 +84,10 @@ fn main() {
 ## Leaving filler words unlinked
 Little words with no counterpart cling to their neighbors. List them as *fillers*, for the source
 side, the target side or both, and nothing that the model learns will get them linked. A filler
-keeps its position, so it can still lie inside a phrase or a carried span. The lexicon is the same
-with fillers as without.
+keeps its position, so it can still lie inside a phrase or a carried span. Unless it's part of a
+match, it doesn't keep the tokens around it from being next to each other, so with "de" as a filler,
+"password" is still carried to all of "mot de passe". The lexicon is the same with fillers as
+without.
 
 ```stet
 import local/wordalign { Fillers, Pair }
@@ -135,7 +137,7 @@ Positions start at 0, and a span doesn't include its end.
 | `alignment.phrases(options)` | The phrase pairs of one pair, as spans. |
 | `alignment.carry(span)` | The shortest span of the target that has all of the marked span's links. It's `:placed`, or `:entangled` if it's also linked to tokens outside the mark. A span without links is `:unplaced`, and one that's out of range fails. |
 | `alignment.flipped()` | The same links from the target's side, for carrying a span back. |
-| `Alignment.new(source_size, target_size, links)`, `Alignment.grow(forward, backward)` | An alignment from links of your own, or from two directions of your own. |
+| `Alignment.new(source_size, target_size, links)`, `Alignment.grow(forward, backward)` | An alignment from links of your own, or from two directions of your own. It knows nothing of fillers. |
 
 | Option | Default | Meaning |
 |-|-|-|
@@ -179,7 +181,8 @@ The rules:
   `align_all` gives the same links as `align`, in the order of the pairs.
 - **A link that only one direction chose** is left out if both of its tokens have links that the two
   directions agree on. It's never left out if both of its tokens would then be unlinked. If it's
-  next to an agreed link, it's never left out if either of them would be.
+  next to an agreed link, or a model finds only unmatched fillers between them, it's never left out
+  if either of them would be.
 - **The lexicon.** Two tokens have an entry exactly when they shared a training pair. `lexicon` and
   `translations` list just the entries that reach the minimum score, highest first. Entries with
   exactly equal scores are sorted by their tokens.
@@ -214,7 +217,8 @@ The rules:
 - That the same pairs and options give the same links and numbers again, and that rounding doesn't
   build up in a large corpus.
 - The rest of the rule for links that only one direction chose, such as which of two rivals is kept,
-  against a plain version.
+  against a plain version, and that a model's links grow just as they would with its unmatched
+  fillers taken out.
 - The formula for an entry's score, that one stray pair scores at most 0.5, and that no entry is
   listed twice.
 - That `alignment.phrases` takes little time for each span, however long the pair is.

@@ -69,12 +69,10 @@ pub fn Model.align_annotated(self, annotated: AnnotatedPair) -> Alignment {
   claim keeps(result, matches) and keeps_whole(result, matches)
 
   // So all that's claimed of growing holds here too.
-  claim result == Alignment.grow(chosen.forward, chosen.backward)
+  claim result == grow_past(chosen.forward, chosen.backward, @skipped(annotated.pair, matches))
+  claim if @has_fillers(Fillers {}) { result == Alignment.grow(chosen.forward, chosen.backward) }
 
-  choices = @choices_annotated(annotated)
-  grown = Alignment.grow(choices.forward, choices.backward)
-  proof matching.kept_matches_are_whole(grown, matches)
-  grown
+  @align_given(annotated.pair, @matches_annotated(annotated))
 }
 
 // The same as `align_all`, with each pair's hand matches.

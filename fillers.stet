@@ -25,6 +25,30 @@ fn hide_fillers(edit ids: [TokenId?], tokens: [Text], fillers: Set<Text>) {
   }
 }
 
+// Growing passes over each filler that isn't part of a match.
+fn Model.skipped(self, pair: Pair, matches: [Match]) -> Skipped {
+  claim if @has_fillers(Fillers {}) { result == Skipped {} }
+
+  prove @source_fillers.is_empty() or @source_fillers.has(@source_fillers.key_at(0))
+  prove @target_fillers.is_empty() or @target_fillers.has(@target_fillers.key_at(0))
+  Skipped {
+    sources: unmatched_fillers(pair.source, @source_fillers, matches.map(one => one.source)),
+    targets: unmatched_fillers(pair.target, @target_fillers, matches.map(one => one.target)),
+  }
+}
+
+fn unmatched_fillers(tokens: [Text], fillers: Set<Text>, matched: [Span]) -> List<Bool> {
+  claim every at: Int {
+    alignment.is_skipped(at, result) == is_unmatched_filler(at, tokens, fillers, matched)
+  }
+
+  if fillers.is_empty() { return [] }
+
+  var found = tokens.map(token => fillers.has(token))
+  for span in matched { found[span.start..span.end].fill(false) }
+  found
+}
+
 // The model's fillers are just these, each on its own side.
 pub spec fn Model.has_fillers(self, fillers: Fillers) -> Bool {
   every token: Text {
@@ -80,6 +104,42 @@ spec fn is_unmatched_filler(at: Int, tokens: [Text], fillers: Set<Text>, matched
   0 <= at < tokens.size
     and fillers.has(tokens[at])
     and every span in matched { not alignment.lies_in(at, span) }
+}
+
+// No chosen link ends at a skipped token, so one that has only unmatched fillers between it and
+// another is that one's neighbor.
+proof fn Model.skipping_grows_past_fillers(
+  self,
+  pair: Pair,
+  matches: [Match],
+  chosen: Choices,
+  skipped: Skipped,
+  grown: Alignment,
+) {
+  require @skips_fillers(pair, matches, chosen.forward)
+  require @skips_fillers(pair, matches, chosen.backward)
+  require skipped == @skipped(pair, matches)
+  require grown == grow_past(chosen.forward, chosen.backward, skipped)
+
+  claim @grows_past_fillers(pair, matches, chosen, grown)
+
+  sources = matches.map(one => one.source)
+  targets = matches.map(one => one.target)
+  prove every link in chosen.forward.links + chosen.backward.links {
+    not alignment.is_skipped(link.source, skipped.sources)
+      and not alignment.is_skipped(link.target, skipped.targets)
+  }
+
+  prove every link in chosen.forward.links + chosen.backward.links {
+    every agreed in chosen.forward.links {
+      if only_fillers_between(agreed.source, link.source, pair.source, @source_fillers, sources)
+          and only_fillers_between(
+            agreed.target, link.target, pair.target, @target_fillers, targets,
+          ) {
+        agreed == link or alignment.are_neighbors(agreed, link, skipped)
+      }
+    }
+  }
 }
 
 // A model has the same lexicon with fillers as without, to the last digit.

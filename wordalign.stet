@@ -11,7 +11,7 @@ import ./learning/options as training_options
 import ./learning/probability
 import ./learning/side { Side, TokenId, Vocabulary, id_of }
 import ./learning/training
-import ./links/alignment { has_source, has_target }
+import ./links/alignment { Skipped, grow_past, has_source, has_target }
 import ./links/matching { Matching, extends, is_matched, keeps, keeps_whole }
 import ./terms { TermId, Terms }
 
@@ -267,11 +267,22 @@ pub fn Model.align(self, pair: Pair) -> Alignment {
   claim keeps(result, @matches(pair)) and keeps_whole(result, @matches(pair))
 
   // So all that's claimed of growing holds here, and the forward direction goes first.
-  claim result == Alignment.grow(chosen.forward, chosen.backward)
+  claim result == grow_past(chosen.forward, chosen.backward, @skipped(pair, @matches(pair)))
+  claim if @has_fillers(Fillers {}) { result == Alignment.grow(chosen.forward, chosen.backward) }
 
-  choices = @choices(pair)
-  grown = Alignment.grow(choices.forward, choices.backward)
-  proof matching.kept_matches_are_whole(grown, @matches(pair))
+  @align_given(pair, @matches(pair))
+}
+
+fn Model.align_given(self, pair: Pair, matches: [Match]) -> Alignment {
+  proved require are_matches_of(pair, matches)
+
+  claim @grows_past_fillers(pair, matches, @choices_given(pair, matches), result)
+
+  choices = @choices_given(pair, matches)
+  skipped = @skipped(pair, matches)
+  grown = grow_past(choices.forward, choices.backward, skipped)
+  proof @skipping_grows_past_fillers(pair, matches, choices, skipped, grown)
+  proof matching.kept_matches_are_whole(grown, matches)
   grown
 }
 

@@ -14,6 +14,29 @@ const neighbor_steps: [(Int, Int); 8] = [
   (1, 1),
 ]
 
+// For each position of each side, whether growing goes as if its token weren't there. A position
+// past the end of its list isn't skipped.
+pub data Skipped { sources: List<Bool> = [], targets: List<Bool> = [] }
+
+// Takes a step of -1, 0 or 1 along one side, and goes on past any skipped positions.
+fn stepped(from: Int, step: Int, skipped: [Bool]) -> Int {
+  proved require -1 <= step <= 1
+
+  claim terminates
+  claim (result - from).sign() == step and is_next_to(from, result, skipped)
+
+  if step == 0 { return from }
+
+  var at = from + step
+  while skipped.get(at) == true {
+    decreases if step > 0 { skipped.size - at } else { at + 1 }
+
+    at += step
+  }
+
+  at
+}
+
 // The links that have been kept so far, in the order that they were kept, and the tokens that
 // they touch.
 type Growth { links: List<Link>, sources: Set<Int>, targets: Set<Int> }
@@ -56,7 +79,42 @@ pub fn Alignment.grow(forward: Alignment, backward: Alignment) -> Alignment {
 
   // Next to an agreed link, it's only left out if both of them have.
   claim every link in forward.links + backward.links {
-    if any other in shared { are_neighbors(other, link) } {
+    if any other in shared { are_neighbors(other, link, Skipped {}) } {
+      has_source(result.links, link) and has_target(result.links, link)
+    }
+  }
+
+  // A link that only one direction chose never joins two tokens that both have agreed links.
+  claim every link in result.links {
+    shared.has(link) or not (has_source(shared, link) and has_target(shared, link))
+  }
+
+  grow_past(forward, backward, Skipped {})
+}
+
+// The same as `Alignment.grow`, except that skipped tokens don't keep two links from being
+// neighbors.
+pub fn grow_past(forward: Alignment, backward: Alignment, skipped: Skipped) -> Alignment {
+  proved require forward.source_size == backward.source_size
+  proved require forward.target_size == backward.target_size
+
+  spec shared = forward.links.filter(link => backward.links.has(link))
+
+  claim result.source_size == forward.source_size and result.target_size == forward.target_size
+  claim every link in forward.links {
+    if backward.links.has(link) { result.links.has(link) }
+  }
+
+  claim every link in result.links { forward.links.has(link) or backward.links.has(link) }
+
+  // A chosen link is only left out if one of its tokens has another.
+  claim every link in forward.links + backward.links {
+    has_source(result.links, link) or has_target(result.links, link)
+  }
+
+  // Next to an agreed link, it's only left out if both of them have.
+  claim every link in forward.links + backward.links {
+    if any other in shared { are_neighbors(other, link, skipped) } {
       has_source(result.links, link) and has_target(result.links, link)
     }
   }
@@ -70,14 +128,14 @@ pub fn Alignment.grow(forward: Alignment, backward: Alignment) -> Alignment {
   chosen_backward = Set.of(backward.links)
   agreed = forward.links.filter(link => chosen_backward.has(link))
   prove agreed == shared
-  kept = grown_from(agreed, chosen)
+  kept = grown_from(agreed, chosen, skipped)
   spec unsorted = kept
   grown = Alignment.of_fitting(forward.source_size, forward.target_size, kept)
   proof same_ends(unsorted, grown.links)
   grown
 }
 
-fn grown_from(agreed: [Link], chosen: [Link]) -> List<Link> {
+fn grown_from(agreed: [Link], chosen: [Link], skipped: Skipped) -> List<Link> {
   claim every link in agreed { result.has(link) }
   claim every link in result {
     agreed.has(link)
@@ -86,7 +144,7 @@ fn grown_from(agreed: [Link], chosen: [Link]) -> List<Link> {
 
   claim every link in chosen { has_source(result, link) or has_target(result, link) }
   claim every link in chosen {
-    if any other in agreed { are_neighbors(other, link) } {
+    if any other in agreed { are_neighbors(other, link, skipped) } {
       has_source(result, link) and has_target(result, link)
     }
   }
@@ -98,9 +156,9 @@ fn grown_from(agreed: [Link], chosen: [Link]) -> List<Link> {
     growth.keep(link)
   }
 
-  growth.spread(Set.of(chosen))
+  growth.spread(Set.of(chosen), skipped)
   prove every link in chosen {
-    if any other in agreed { are_neighbors(other, link) } {
+    if any other in agreed { are_neighbors(other, link, skipped) } {
       has_source(growth.links, link) and has_target(growth.links, link)
     }
   }
@@ -111,11 +169,11 @@ fn grown_from(agreed: [Link], chosen: [Link]) -> List<Link> {
 
 // Keeps the candidates that are next to a kept link and reach an unlinked token, nearest first.
 // A token never loses a link, so a candidate that's turned down needn't be tried again.
-fn Growth.spread(edit self, take candidates: Set<Link>) {
+fn Growth.spread(edit self, take candidates: Set<Link>, skipped: Skipped) {
   claim terminates
   claim adds_to(@links, old @links, link => (old candidates).has(link))
   claim every link in old candidates {
-    if any kept in @links { are_neighbors(kept, link) } {
+    if any kept in @links { are_neighbors(kept, link, skipped) } {
       has_source(@links, link) and has_target(@links, link)
     }
   }
@@ -126,7 +184,7 @@ fn Growth.spread(edit self, take candidates: Set<Link>) {
 
     // Every neighbor of a link that's been visited has been tried.
     invariant every done in @links[..next] {
-      every link in candidates { not are_neighbors(done, link) }
+      every link in candidates { not are_neighbors(done, link, skipped) }
     }
 
     from = @links[next]
@@ -142,12 +200,17 @@ fn Growth.spread(edit self, take candidates: Set<Link>) {
 
       invariant every link in candidates {
         every done in 0..step {
-          link.source != from.source + neighbor_steps[done].0
-            or link.target != from.target + neighbor_steps[done].1
+          not are_neighbors(from, link, skipped)
+            or (link.source - from.source).sign() != neighbor_steps[done].0
+            or (link.target - from.target).sign() != neighbor_steps[done].1
         }
       }
 
-      neighbor = Link { source: from.source + source_step, target: from.target + target_step }
+      neighbor = Link {
+        source: stepped(from.source, source_step, skipped.sources),
+        target: stepped(from.target, target_step, skipped.targets),
+      }
+
       if candidates.swap_remove(neighbor) and @free_ends(neighbor) > 0 { @keep(neighbor) }
     }
 
@@ -175,9 +238,20 @@ pub spec fn has_target(links: [Link], link: Link) -> Bool {
   any other in links { other.target == link.target }
 }
 
-spec fn are_neighbors(a: Link, b: Link) -> Bool {
-  a != b and -1 <= a.source - b.source <= 1 and -1 <= a.target - b.target <= 1
+pub spec fn are_neighbors(from: Link, to: Link, skipped: Skipped) -> Bool {
+  from != to
+    and is_next_to(from.source, to.source, skipped.sources)
+    and is_next_to(from.target, to.target, skipped.targets)
 }
+
+// It's the same position, or the nearest on either hand that isn't skipped.
+spec fn is_next_to(from: Int, to: Int, skipped: [Bool]) -> Bool {
+  from == to
+    or (not is_skipped(to, skipped)
+      and every at in min(from, to) + 1..max(from, to) { is_skipped(at, skipped) })
+}
+
+pub spec fn is_skipped(at: Int, skipped: [Bool]) -> Bool { 0 <= at < skipped.size and skipped[at] }
 
 spec fn are_ends_of(links: [Link], sources: Set<Int>, targets: Set<Int>) -> Bool {
   opaque
