@@ -1,4 +1,6 @@
-import wordalign { Options, Pair, train }
+import wordalign { Fillers, Options, Pair, train }
+import ./corpora { Sketches, hand, pairs_of }
+import ./textbook
 
 // The word, and then the numbers from 1 to the count.
 fn numbered(word: Str, count: Size) -> List<Text> {
@@ -36,4 +38,69 @@ test "a probability that's a half but for rounding isn't above it" {
     + List.filled_by(count, at => Pair.of_words("total", "w{at}"))
   pair = Pair { source: numbered("total", 11), target: ["summe"] }
   expect train(pairs).choices(pair).forward.links.is_empty()
+}
+
+// Adds numbers, which no drawn pair has, until the side has this many tokens.
+fn padded(tokens: [Text], size: Size) -> List<Text> {
+  List.filled_by(size, at => if at < tokens.size { copy tokens[at] } else { "{at}" })
+}
+
+type LongSize = Int where 11 <= it <= 300
+
+test "no length of pair loses a likely partner that's chosen at 10 tokens" (
+  sketches: Sketches,
+  size: LongSize,
+) {
+  pairs = pairs_of(sketches)
+  model = train(pairs, Options { unlinked_chance: each(0.08, 0.3) }, copies: each(:off, :on))
+  for pair in pairs {
+    short = Pair { source: padded(pair.source, 10), target: padded(pair.target, 10) }
+    long = Pair { source: padded(pair.source, size), target: padded(pair.target, size) }
+    (before, after) = (model.choices(short), model.choices(long))
+
+    // A tie between two partners goes by position, so only the choosing token is compared.
+    for link in before.forward.links {
+      entry = model.entry(short.source[link.source], short.target[link.target]) else continue
+      if entry.forward > 0.5000001 {
+        expect after.forward.links.any(other => other.target == link.target)
+      }
+    }
+
+    for link in before.backward.links {
+      entry = model.entry(short.source[link.source], short.target[link.target]) else continue
+      if entry.backward > 0.5000001 {
+        expect after.backward.links.any(other => other.source == link.source)
+      }
+    }
+  }
+}
+
+type Length = Int where 8 <= it <= 40
+
+test "in long pairs, each direction chooses what the textbook does" (
+  sketches: Sketches,
+  source_size: Length,
+  target_size: Length,
+) {
+  pairs = pairs_of(sketches)
+  options = Options { unlinked_chance: each(0.08, 0.3), position_preference: each(0.0, 4.0) }
+
+  // Fillers, matched tokens and unknown ones all count toward a side's length.
+  fillers = Fillers { source: ["e", "6"], target: ["e", "6"] }
+  model = train(pairs, options, fillers: fillers)
+  forward_table = textbook.train(pairs, options)
+  backward_table = textbook.train(textbook.swapped(pairs), options)
+  for pair in pairs {
+    long = Pair {
+      source: padded(pair.source, source_size),
+      target: padded(pair.target, target_size),
+    }
+
+    one = long.annotated([hand(7, 8, 7, 8)])
+    choices = model.choices_annotated(one)
+    expect choices.forward.links
+      == textbook.choose(forward_table, long, options, one.matches, fillers)
+    expect choices.backward.flipped().links
+      == textbook.choose(backward_table, textbook.swapped([long])[0], options, one.matches, fillers)
+  }
 }

@@ -106,7 +106,8 @@ fn origin_weights(table: Table, pair: Pair, at: Int, priors: [F64]) -> List<F64>
 
 // Links each matched target token to all of its match's source, and each other one to its likeliest
 // unmatched origin. A tie goes to staying unlinked, then to the nearest token, and then to the
-// first. Outside a match, a filler chooses no origin, and is no token's origin.
+// first. Outside a match, a filler chooses no origin, and is no token's origin. With over 10 source
+// tokens, staying unlinked counts for less against an origin whose probability is above a half.
 pub fn choose(
   table: Table,
   pair: Pair,
@@ -132,15 +133,20 @@ pub fn choose(
       if fillers.source.has(pair.source[source]) { weights[source] = 0.0 }
     }
 
-    best = weights.max() else panic("none is always an origin")
+    var unlinked = weights.pop() else panic("none is always an origin")
+    best = weights.max() else continue
     tied = List.filled_by(weights.size, i => i).filter(i => best - weights[i] <= best * 1e-10)
-    if tied.has(pair.source.size) { continue }
 
     // Distances are whole numbers of these steps, so rounding takes out the floats' error.
     steps = F64(2 * pair.source.size * pair.target.size)
     source = tied.min_by(i => ((distance(pair, i, target) * steps).round(), i))
       else panic("the best is tied with itself")
-    links.push(Link { source, target })
+    chance = table.get((pair.source[source], pair.target[target])) else 0.0
+    if pair.source.size > 10 and chance - 0.5 > chance * 1e-10 {
+      unlinked *= 10.0 / F64(pair.source.size)
+    }
+
+    if best - unlinked > best * 1e-10 { links.push(Link { source, target }) }
   }
 
   links.sorted()
