@@ -43,7 +43,11 @@
 - Two entries are tied only if their reported scores are equal, and then they're sorted by their
   tokens. Two that would be equal but for rounding go by their last digits, which can depend on the
   order of the pairs.
-- `unlinked_chance` is the same at any length of pair.
+- In training, `unlinked_chance` is the same at any length of pair. In choosing, a token's best
+  partner is found first. If the other side has n tokens, counting all of them, with n above 10, and
+  the token's probability given that partner is above a half, its likelihood of staying unlinked is
+  multiplied by 10 / n before the two are compared. A probability within one part in 10^10 of a half
+  isn't above it.
 - Phrases with the same count are ranked by the exact product of their two shares, and then by their
   tokens.
 - An empty span has no links, so it's unplaced.

@@ -143,9 +143,15 @@ Positions start at 0, and a span doesn't include its end.
 |-|-|-|
 | `Options.rounds` | 5 | How many times the probabilities are re-estimated. |
 | `Options.position_preference` | 0 | From 0 to 100. Try 4 for languages with a similar word order. |
-| `Options.unlinked_chance` | 0.08 | From 0 to below 1. Raise it if many tokens have no counterpart, as in item descriptions, and you can't list them as fillers. Lower it for pairs of more than about 20 tokens, or their commonest words go unlinked. |
+| `Options.unlinked_chance` | 0.08 | From 0 to below 1. Raise it if many tokens have no counterpart, as in item descriptions, and you can't list them as fillers. Lower it if long pairs lose links, as described below. |
 | `PhraseOptions.max_size` | 7 | The most tokens on either side of a phrase. |
 | `PhraseOptions.allows_unlinked_edges` | false | Whether a phrase may begin or end with an unlinked token. |
+
+**Long pairs can lose their weaker links.** Each partner gets less likely as a pair grows. If a
+token's probability given its best partner is above a half, choosing makes up for any length past 10
+tokens. A weaker partner gets no help, so it can still be lost from 12 tokens, and pairs of 80
+tokens or so can make even a word-for-word translation that weak. Split such pairs, or lower
+`unlinked_chance`.
 
 A pair's cost grows with the product of its two lengths, so split documents into sentences. On four
 cores, 100,000 pairs of about 20 tokens a side take about 5 s to train, 6 s to align, and 14 s for a
@@ -206,8 +212,10 @@ The rules:
   `PositionPreference.of`, `UnlinkedChance.of` or `Score.of`.
 
 ## What's only tested
-- The probabilities, and which partner each token chooses, ties and fillers included, against a
-  plain textbook version.
+- The probabilities, and which partner each token chooses, ties, fillers and long pairs included,
+  against a plain textbook version.
+- That with no position preference, a token that chooses a partner with a probability above a half
+  at 10 tokens still chooses one in a longer pair.
 - How `Pair.of_words` splits text into tokens.
 - That fillers don't change a pair's matches.
 - What a glossary and copies match, and what training learns from matches, against plain versions.

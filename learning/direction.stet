@@ -69,6 +69,7 @@ pub fn Direction.choose(self, from: [TokenId?], to: [TokenId?], options: Options
       chance = @chance(from_id else continue, to_id) else continue
       candidate = Candidate {
         at,
+        chance,
         likelihood: prior.linked * to_places[to_at].weight(from_places[at]) * chance,
         gap: positions.gap(at, from.size, to_at, to.size),
       }
@@ -78,11 +79,21 @@ pub fn Direction.choose(self, from: [TokenId?], to: [TokenId?], options: Options
     }
 
     winner = try best
-    if is_likelier(winner.likelihood, prior.unlinked * @unlinked[to_id]) { winner.at } else { none }
+    unlinked = prior.unlinked * @unlinked[to_id] * unlinked_scale(winner.chance, from.size)
+    if is_likelier(winner.likelihood, unlinked) { winner.at } else { none }
   })
 }
 
-data Candidate { at: Int, likelihood: F64, gap: Int }
+const short_side_size = 10
+
+// A partner's likelihood shrinks as its side grows, and that of staying unlinked doesn't. So for a
+// partner whose probability is above a half, a long side counts as no longer than a short one.
+fn unlinked_scale(chance: Probability, from_size: Size) -> F64 {
+  is_helped = from_size > short_side_size and is_likelier(chance, 0.5)
+  if is_helped { F64(short_side_size) / F64(from_size) } else { 1.0 }
+}
+
+data Candidate { at: Int, chance: Probability, likelihood: F64, gap: Int }
 
 // Without the second test, every copy of a repeated word would choose the first copy of its
 // translation, unless there was a preference for similar positions.
