@@ -1,6 +1,6 @@
 import wordalign { Copies, Fillers, Model, Options, Pair, train, train_annotated }
 import ./corpora {
-  Annotation, Annotations, Sketches, Word, books, glossary_of, hand, pairs_of, span,
+  Annotation, Annotations, Sketches, Word, books, glossary_of, hand, pairs_of, span, written,
 }
 import ./textbook
 
@@ -104,10 +104,36 @@ test "a hand match links a filler, but what it teaches doesn't" {
   expect "{model.align(pair)}" == "1-1"
 }
 
-test "a filler is matched with its copy, unless it's an exception too" {
+test "a filler isn't matched with its copy, whether or not it's an exception too" {
+  copies = each(Copies.on, Copies.all_but(["a"]))
+  model = train([], copies: copies, fillers: Fillers { source: ["a"], target: ["a"] })
+  expect linked(model, "a 1", "a 1") == "1-1"
+  expect linked(model, "a file was deleted", "un fichier a été supprimé") == ""
+}
+
+test "a filler of either side isn't copied, but can be matched by hand or by the glossary" {
+  (source, target): (List<Text>, List<Text>) = each((["a"], []), ([], ["a"]), (["a"], ["a"]))
+  fillers = Fillers { source, target }
+  pair = Pair.of_words("a %s", "%s a")
+  model = train([], copies: :on, fillers: fillers)
+  expect written(model.matches(pair)) == "1..2=0..1 copy" and "{model.align(pair)}" == "1-0"
+  expect "{model.align_annotated(pair.annotated([hand(0, 1, 1, 2)]))}" == "0-1 1-0"
+
+  told = train([], glossary: glossary_of("a = a"), copies: :on, fillers: fillers)
+  expect "{told.align(pair)}" == "0-1 1-0"
+}
+
+test "training still counts a filler's copies, unless it's an exception too" {
+  pair = Pair.of_words("a b", "y a")
   fillers = Fillers { source: ["a"], target: ["a"] }
-  expect linked(train([], copies: :on, fillers: fillers), "a 1", "a 1") == "0-0 1-1"
-  expect linked(train([], copies: :all_but(["a"]), fillers: fillers), "a 1", "a 1") == "1-1"
+  model = train([pair], copies: :on, fillers: fillers)
+  expect model.lexicon() == train([pair], copies: :on).lexicon()
+  expect model.lexicon(min_score: 0.1)
+      .map(one => "{one.source}={one.target} {one.forward} {one.backward} {one.score}")
+    == ["a=a 1 1 0.5", "b=y 1 1 0.5"]
+  expect model.matches(pair).is_empty() and "{model.align(pair)}" == "1-0"
+  expect train([pair], copies: :all_but(["a"]), fillers: fillers).lexicon()
+    == train([pair]).lexicon()
 }
 
 // A longer list would leave few of the five words to link.
