@@ -47,6 +47,7 @@ pub fn train_annotated(
 pub fn Model.matches_annotated(self, annotated: AnnotatedPair) -> List<Match> {
   claim are_matches_of(annotated.pair, result) and extends(result, annotated.matches)
   claim @finds_matches() or result == annotated.matches
+  claim @copies_no_filler(annotated.pair, result)
 
   @knowledge.matches(annotated.pair, annotated.matches)
 }

@@ -57,15 +57,20 @@ pub spec fn Model.has_fillers(self, fillers: Fillers) -> Bool {
   }
 }
 
-// Each link is in one of the matches, or has a filler at neither end.
+// Each link is in a hand match or a glossary match, or has a filler at neither end.
 pub spec fn Model.skips_fillers(self, pair: Pair, matches: [Match], found: Alignment) -> Bool {
   found.source_size == pair.source.size
     and found.target_size == pair.target.size
     and every link in found.links {
-      is_matched(link, matches)
+      (any one in matches { one.origin is not :copy and matching.joins(link, one) })
         or not (@source_fillers.has(pair.source[link.source])
           or @target_fillers.has(pair.target[link.target]))
     }
+}
+
+// No token of a copy, on either side, is in either list of fillers.
+pub spec fn Model.copies_no_filler(self, pair: Pair, matches: [Match]) -> Bool {
+  copies_none_of(pair, matches, @source_fillers) and copies_none_of(pair, matches, @target_fillers)
 }
 
 // No token is cut off by fillers. If a chosen link has nothing but unmatched fillers between it and

@@ -77,6 +77,7 @@ fn spans_by_token(tokens: [Text]) -> Map<Str, List<Span>> {
 pub fn Model.matches(self, pair: Pair) -> List<Match> {
   claim are_matches_of(pair, result) and every one in result { one.origin is not :hand }
   claim @finds_matches() or result.is_empty()
+  claim @copies_no_filler(pair, result)
 
   @knowledge.matches(pair, [])
 }
@@ -88,4 +89,16 @@ pub spec fn Model.finds_matches(self) -> Bool { not @knowledge.is_empty() }
 pub spec fn are_matches_of(pair: Pair, matches: [Match]) -> Bool {
   matching.are_valid(matches, pair.source.size, pair.target.size)
     and matching.is_in_source_order(matches)
+}
+
+spec fn copies_none_of(pair: Pair, matches: [Match], tokens: Set<Text>) -> Bool {
+  every one in matches {
+    if one.origin is :copy {
+      has_none_of(pair.source, one.source, tokens) and has_none_of(pair.target, one.target, tokens)
+    }
+  }
+}
+
+spec fn has_none_of(side: [Text], span: Span, tokens: Set<Text>) -> Bool {
+  every at, token in side { not (alignment.lies_in(at, span) and tokens.has(token)) }
 }

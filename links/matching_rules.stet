@@ -41,9 +41,11 @@ pub spec fn extends(matches: [Match], earlier: [Match]) -> Bool {
 
 // The link joins the two spans of a match.
 pub spec fn is_matched(link: Link, matches: [Match]) -> Bool {
-  any one in matches {
-    lies_in(link.source, one.source) and lies_in(link.target, one.target)
-  }
+  any one in matches { joins(link, one) }
+}
+
+pub spec fn joins(link: Link, one: Match) -> Bool {
+  lies_in(link.source, one.source) and lies_in(link.target, one.target)
 }
 
 // It has every link between each match's two spans, and no other link touches a matched token.

@@ -168,7 +168,7 @@ test "around fillers and matches, each direction chooses what the textbook does"
   }
 }
 
-test "fillers change neither the matches nor the lexicon, to the last digit" (
+test "fillers take away only their own copies, and leave the lexicon the same to the last digit" (
   annotations: Annotations,
   source: Listed,
   target: Listed,
@@ -177,7 +177,7 @@ test "fillers change neither the matches nor the lexicon, to the last digit" (
   pairs = annotated.map(one => one.pair)
   options = Options { position_preference: 4.0 }
   glossary = glossary_of("a = b, c d = e")
-  copies = each(Copies.off, Copies.on)
+  copies = each(Copies.off, Copies.on, Copies.all_but(["b"]))
   fillers = fillers_of(source, target)
   expect train(pairs, options, glossary, copies, fillers).lexicon()
     == train(pairs, options, glossary, copies).lexicon()
@@ -185,8 +185,11 @@ test "fillers change neither the matches nor the lexicon, to the last digit" (
   model = train_annotated(annotated, options, glossary, copies, fillers)
   plain = train_annotated(annotated, options, glossary, copies)
   expect model.lexicon() == plain.lexicon()
+  listed = fillers.source + fillers.target
   for one in annotated {
-    expect model.matches_annotated(one) == plain.matches_annotated(one)
+    expect model.matches_annotated(one) == plain.matches_annotated(one).filter(
+      found => found.origin is not :copy or not listed.has(one.pair.source[found.source.start])
+    )
   }
 }
 
