@@ -1,11 +1,7 @@
 # Notes
 
 ## Open questions about the spec
-- **Is a filler linked if it's part of a match?** The ticket says that a filler is left unlinked,
-  and doesn't mention matches. But rule 9 needs the links of a match such as "of" = "de", and the
-  lexicon would change if fillers stopped matches from being found. A match is something that the
-  user said, and not something learned, so it wins, whether it's by hand, from the glossary or a
-  copy. To keep a filler from being copied, list it in `:all_but` too.
+None.
 
 ## Rules that must always hold
 1. A link that both directions chose is always kept.
@@ -22,7 +18,7 @@
 9. A match's span is always carried to exactly its counterpart, as placed, in either direction.
 10. No phrase pair holds only part of a match.
 11. A bad hand match or glossary entry is an error that names it, and never a panic.
-12. Nothing that a model learns ever gets a filler linked. Outside a match, it chooses no partner
+12. Only a hand match or a glossary match ever links a filler. Outside one, it chooses no partner
     and no token chooses it.
 13. Fillers don't change what training learns, and with none listed they change no answer.
 

@@ -42,7 +42,8 @@ from matches too. They're found in this order, and no two share a token:
 2. **From a glossary,** longest entry first. An entry matches only where its two terms occur equally
    often among the tokens that aren't matched yet, and then in order.
 3. **As copies.** With `copies: :on`, each token acts as an entry for itself, which suits
-   placeholders and numbers. `:all_but` lists exceptions, and the default is `:off`.
+   placeholders and numbers. `:all_but` lists exceptions, and the default is `:off`. A trained model
+   doesn't copy fillers either.
 
 ```stet
 import local/wordalign { Glossary, HandMatch, Pair, Span }
@@ -113,9 +114,10 @@ fn main() {
 "the" is a filler and "das" isn't, "das" takes its next best partner, and "house" is linked to all
 of "das haus". So list both, as in `Fillers { source: ["the"], target: ["das"] }`.
 
-Matches are found as if there were no fillers, and a filler that's part of one is linked with it, as
-"de" is in "database" = "base de données". To keep a filler from being matched with its copy, list
-it in `:all_but` too.
+Only a hand match or a glossary match links a filler, as "de" is in "database" = "base de données".
+A trained model never copies a token that's in either list of fillers. Training still counts those
+copies, which keeps the lexicon the same. To keep a token out of training's copies too, list it as
+an exception, in `:all_but`.
 
 ## Calls
 Tokens are compared exactly, so fold case and split off punctuation first if you need to.
@@ -181,8 +183,9 @@ The rules:
 - **Choices.** In each direction, an unmatched token chooses at most one partner.
 - **Tokens that never shared a training pair** are never linked to each other outside a match.
 - **Fillers.** A model keeps exactly the fillers that it was given, each for its own side. A filler
-  is never linked, in either direction, unless it's part of a match, which may be a copy. The
-  lexicon has the same entries and numbers with fillers as without.
+  is never linked, in either direction, unless it's part of a hand match or a glossary match. None
+  of the copies that a trained model finds has a token from either list. The lexicon has the same
+  entries and numbers with fillers as without.
 - **The final links** include every link that both directions chose, and none that neither chose.
   `align_all` gives the same links as `align`, in the order of the pairs.
 - **A link that only one direction chose** is left out if both of its tokens have links that the two
@@ -217,7 +220,7 @@ The rules:
 - That with no position preference, a token that chooses a partner with a probability above a half
   at 10 tokens still chooses one in a longer pair.
 - How `Pair.of_words` splits text into tokens.
-- That fillers don't change a pair's matches.
+- That fillers take away none of a pair's matches but their own copies, and add none.
 - What a glossary and copies match, and what training learns from matches, against plain versions.
 - That a bad hand match or glossary entry is named in its error, and causes no panic.
 - That training passes its run-time check with extreme options, and that a token's probabilities add

@@ -5,7 +5,7 @@ part of wordalign
 // A pair and its hand matches, in source order. It's a type of its own, which can't be changed, so
 // that the matches are checked once, and no call that takes it can fail.
 pub type AnnotatedPair { pub readonly pair: Pair, pub readonly matches: List<Match> }
-  claim are_matches_of(@pair, @matches)
+  claim are_matches_of(@pair, @matches) and every one in @matches { one.origin is :hand }
 
 // Adds matches, in any order. None may be empty, point outside the pair or share a token with
 // another.

@@ -2,13 +2,19 @@
 
 part of wordalign
 
-// Tokens that are never linked, except as part of a match. Each list applies only to its own side.
+// Tokens that are never linked, except by a hand match or a glossary match. Each list applies only
+// to its own side, but a token that's in either is never matched with its copy.
 pub data Fillers { source: List<Text> = [], target: List<Text> = [] }
 
 // Fillers are added to a model that's already trained, so training can't depend on them.
 fn Model.with_fillers(take self, fillers: Fillers) -> Model {
   @source_fillers = Set.of(fillers.source)
   @target_fillers = Set.of(fillers.target)
+  if edit @knowledge.uncopied is some(uncopied) {
+    uncopied.extend(fillers.source)
+    uncopied.extend(fillers.target)
+  }
+
   self
 }
 

@@ -48,6 +48,7 @@ fn Glossary.match_terms(self, pair: Pair, edit found: Matching) {
 
   claim found.is_for(pair.source.size, pair.target.size)
     and extends(found.matches, old found.matches)
+  claim every one in found.matches { (old found.matches).has(one) or one.origin is :glossary }
 
   sources = @sources.found_in(pair.source)
   targets = @targets.found_in(pair.target)

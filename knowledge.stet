@@ -8,7 +8,7 @@ pub type Copies = off | on | all_but(List<Text>)
 
 type Knowledge {
   glossary: Glossary,
-  // The tokens that aren't copied, or none if copies are off.
+  // The tokens that aren't copied, or none if copies are off. After training, fillers join them.
   uncopied: Set<Text>?,
 }
 
@@ -30,6 +30,11 @@ fn Knowledge.matches(self, pair: Pair, hand: [Match]) -> List<Match> {
 
   claim are_matches_of(pair, result) and extends(result, hand)
   claim if @is_empty() { result == hand }
+  claim every one in result {
+    hand.has(one)
+      or one.origin is :glossary
+      or (@uncopied is some(uncopied) and avoids(pair, one, uncopied))
+  }
 
   if @is_empty() { return hand }
 
@@ -51,6 +56,7 @@ fn match_copies(pair: Pair, uncopied: Set<Text>, edit found: Matching) {
 
   claim found.is_for(pair.source.size, pair.target.size)
     and extends(found.matches, old found.matches)
+  claim every one in found.matches { (old found.matches).has(one) or avoids(pair, one, uncopied) }
 
   targets = spans_by_token(pair.target)
   for token, sources in spans_by_token(pair.source) {
@@ -61,8 +67,10 @@ fn match_copies(pair: Pair, uncopied: Set<Text>, edit found: Matching) {
 }
 
 fn spans_by_token(tokens: [Text]) -> Map<Str, List<Span>> {
-  claim every _, spans in result {
-    every span in spans { span.start < span.end }
+  claim every token, spans in result {
+    every span in spans {
+      0 <= span.start < tokens.size and span.end == span.start + 1 and tokens[span.start] == token
+    }
   }
 
   var spans = Map<Str, List<Span>>()
@@ -92,11 +100,12 @@ pub spec fn are_matches_of(pair: Pair, matches: [Match]) -> Bool {
 }
 
 spec fn copies_none_of(pair: Pair, matches: [Match], tokens: Set<Text>) -> Bool {
-  every one in matches {
-    if one.origin is :copy {
-      has_none_of(pair.source, one.source, tokens) and has_none_of(pair.target, one.target, tokens)
-    }
-  }
+  every one in matches { one.origin is not :copy or avoids(pair, one, tokens) }
+}
+
+// Neither of the match's spans has any of the tokens.
+spec fn avoids(pair: Pair, one: Match, tokens: Set<Text>) -> Bool {
+  has_none_of(pair.source, one.source, tokens) and has_none_of(pair.target, one.target, tokens)
 }
 
 spec fn has_none_of(side: [Text], span: Span, tokens: Set<Text>) -> Bool {

@@ -62,6 +62,11 @@ pub type Model {
   claim every a: TokenId {
     every b: TokenId { @forward.lists(a, b) == @backward.lists(b, a) }
   }
+  claim if @knowledge.uncopied is some(uncopied) {
+    every token: Text {
+      if @source_fillers.has(token) or @target_fillers.has(token) { uncopied.has(token) }
+    }
+  }
 
 // Either direction has a probability for the two tokens.
 pub spec fn Model.saw_together(self, source: Str, target: Str) -> Bool {
@@ -191,7 +196,7 @@ pub fn Model.choices(self, pair: Pair) -> Choices {
 }
 
 fn Model.choices_given(self, pair: Pair, matches: [Match]) -> Choices {
-  proved require are_matches_of(pair, matches)
+  proved require are_matches_of(pair, matches) and @copies_no_filler(pair, matches)
 
   claim @may_choose(pair, matches, result)
 
@@ -274,7 +279,7 @@ pub fn Model.align(self, pair: Pair) -> Alignment {
 }
 
 fn Model.align_given(self, pair: Pair, matches: [Match]) -> Alignment {
-  proved require are_matches_of(pair, matches)
+  proved require are_matches_of(pair, matches) and @copies_no_filler(pair, matches)
 
   claim @grows_past_fillers(pair, matches, @choices_given(pair, matches), result)
 

@@ -125,6 +125,10 @@ pub fn Matching.add_in_order(edit self, sources: [Span], targets: [Span], origin
 
   claim @is_for(old @sources.size, old @targets.size)
   claim extends(@matches, old @matches)
+  claim every one in @matches {
+    (old @matches).has(one)
+      or (one.origin == origin and sources.has(one.source) and targets.has(one.target))
+  }
 
   free_sources = available(sources, @sources)
   free_targets = available(targets, @targets)
@@ -154,6 +158,7 @@ fn available(spans: [Span], taken: [Bool]) -> List<Span> {
     fits(span, taken.size) and every at in span.start..span.end { not taken[at] }
   }
 
+  claim every span in result { spans.has(span) }
   claim every j, later in result {
     every span in result[..j] { span.end <= later.start }
   }
