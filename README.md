@@ -75,12 +75,16 @@ fn main() {
 
   Console.print("{model.align_annotated(corrected)}")  // 0-2 1-6 2-3 2-4 2-5 3-0
 
-  // Trained on the correction, a model applies it to other pairs.
+  // In training, the correction is one pair's evidence. That's enough here, as "failed" is new.
   lessons = pairs.map(plain => plain.annotated([])) + [corrected]
   taught = wordalign.train_annotated(lessons, glossary: glossary, copies: :all_but(["a"]))
   Console.print("{taught.align(Pair.of_words("%d failed", "échec %d"))}")  // 0-1 1-0
 }
 ```
+
+**A hand match counts as one pair's evidence.** It always holds in its own annotated pair, but in
+training the other pairs can outweigh it, and then it mends none of them. A correction that must
+hold everywhere belongs in the glossary.
 
 ## Leaving filler words unlinked
 Little words with no counterpart cling to their neighbors. List them as *fillers*, for the source

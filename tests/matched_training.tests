@@ -1,5 +1,5 @@
-import wordalign { Model, Options, Pair, train, train_annotated }
-import ./corpora { Annotations, Sketches, Word, hand, is_close, pairs_of }
+import wordalign { Link, Model, Options, Pair, train, train_annotated }
+import ./corpora { Annotations, Sketches, Word, glossary_of, hand, is_close, pairs_of }
 import ./textbook
 
 fn numbers(model: Model) -> Text {
@@ -21,6 +21,16 @@ test "a token with only matched tokens across from it learns nothing, even if it
   model = train_annotated([annotated], Options { unlinked_chance: each(0.0, 0.08) })
   expect numbers(model) == "disk=platte 1 1 0.5, the=platte 0 0 0"
   expect "{model.align(annotated.pair)}" == "1-0"
+}
+
+test "other pairs can outweigh a hand match, but not a glossary entry" {
+  pair = Pair.of_words("a b", "x y")
+  corrected = pair.annotated([hand(0, 1, 1, 2)])
+  others = List.filled(10, Pair.of_words("a", "x")) + List.filled(10, Pair.of_words("b", "y"))
+  model = train_annotated(others.map(other => other.annotated([])) + [corrected])
+  expect model.align_annotated(corrected).links.has(Link { source: 0, target: 1 })
+  expect "{model.align(pair)}" == "0-0 1-1"
+  expect "{train(others, glossary: glossary_of("a = y")).align(pair)}" == "0-1"
 }
 
 test "with no rounds, matches leave all links equally likely" {
