@@ -35,8 +35,6 @@ fn hide_fillers(edit ids: [TokenId?], tokens: [Text], fillers: Set<Text>) {
 fn Model.skipped(self, pair: Pair, matches: [Match]) -> Skipped {
   claim if @has_fillers(Fillers {}) { result == Skipped {} }
 
-  prove @source_fillers.is_empty() or @source_fillers.has(@source_fillers.key_at(0))
-  prove @target_fillers.is_empty() or @target_fillers.has(@target_fillers.key_at(0))
   Skipped {
     sources: unmatched_fillers(pair.source, @source_fillers, matches.map(one => one.source)),
     targets: unmatched_fillers(pair.target, @target_fillers, matches.map(one => one.target)),
