@@ -1,5 +1,5 @@
 import wordalign { Copies, Model, Options, Pair, train }
-import ./corpora { books, glossary_of, is_close, written }
+import ./corpora { books, glossary_of, hand, is_close, written }
 
 fn linked(model: Model, source: Str, target: Str) -> Text {
   "{model.align(Pair.of_words(source, target))}"
@@ -28,6 +28,16 @@ test "a repeated token is matched in order, and only if both sides have equally 
     == "0..1=0..1 copy, 2..3=2..3 copy"
   expect model.matches(Pair.of_words("%s of %s", "%s")).is_empty()
   expect linked(model, "%s of %s", "%s") == ""
+}
+
+test "a hand match can leave equally many of a repeated token, which are then copied" {
+  model = train([], copies: :on)
+  pair = Pair.of_words("%s of %s", "de %s")
+  expect model.matches(pair).is_empty() and model.align(pair).links.is_empty()
+
+  annotated = pair.annotated([hand(0, 1, 0, 1)])
+  expect written(model.matches_annotated(annotated)) == "0..1=0..1 hand, 2..3=1..2 copy"
+  expect "{model.align_annotated(annotated)}" == "0-0 2-1"
 }
 
 test "the glossary goes before copies, and an exception doesn't apply to it" {

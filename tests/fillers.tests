@@ -1,4 +1,6 @@
-import wordalign { Copies, Fillers, Model, Options, Pair, train, train_annotated }
+import wordalign {
+  Copies, Fillers, Model, Options, Pair, Phrase, PhraseOptions, train, train_annotated,
+}
 import ./corpora {
   Annotation, Annotations, Sketches, Word, books, glossary_of, hand, pairs_of, span, written,
 }
@@ -45,6 +47,24 @@ test "a filler can lie inside a phrase of the table, but not at its edge" {
     "close file=fermer le fichier 1",
     "open file=ouvrir le fichier 1",
   ]
+}
+
+test "a filler can lie at a phrase's edge, if unlinked edges are allowed" {
+  model = train(files(), fillers: Fillers { target: ["le"] })
+  options = PhraseOptions { max_size: 2, allows_unlinked_edges: true }
+  expect model.phrase_table(files(), 2, options) == [
+    Phrase { source: ["close"], target: ["fermer"], count: 2, forward: 2.0 / 3.0, backward: 1.0 },
+    Phrase { source: ["open"], target: ["ouvrir"], count: 2, forward: 2.0 / 3.0, backward: 1.0 },
+    Phrase { source: ["file"], target: ["fichier"], count: 2, forward: 0.5, backward: 1.0 },
+    Phrase { source: ["file"], target: ["le", "fichier"], count: 2, forward: 0.5, backward: 1.0 },
+  ]
+}
+
+test "a minimum count below 1 acts as 1, and a maximum size of 0 gives no phrases" {
+  model = train(files(), fillers: Fillers { target: ["le"] })
+  phrases = model.phrase_table(files(), min_count: each(0, -1))
+  expect phrases.size == 5 and phrases == model.phrase_table(files(), min_count: 1)
+  expect model.phrase_table(files(), options: PhraseOptions { max_size: 0 }).is_empty()
 }
 
 test "a filler for the other side, in another case, repeated or unknown does nothing" {
@@ -96,6 +116,17 @@ test "a filler is linked as part of a glossary's match, and nowhere else in the 
   expect alignment.carry(span(0, 1)) == :placed(span(2, 5))
 }
 
+test "a glossary's term isn't found across a filler" {
+  glossary = glossary_of("password = mot passe")
+  model = train([], glossary: glossary, fillers: Fillers { target: ["de"] })
+  parted = Pair.of_words("password", "mot de passe")
+  expect model.matches(parted).is_empty() and model.align(parted).links.is_empty()
+
+  whole = Pair.of_words("password", "de mot passe")
+  expect written(model.matches(whole)) == "0..1=1..3 glossary"
+  expect "{model.align(whole)}" == "0-1 0-2"
+}
+
 test "a hand match links a filler, but what it teaches doesn't" {
   pair = Pair.of_words("the house", "das haus")
   corrected = pair.annotated([hand(0, 1, 0, 1)])
@@ -121,6 +152,16 @@ test "a filler of either side isn't copied, but can be matched by hand or by the
 
   told = train([], glossary: glossary_of("a = a"), copies: :on, fillers: fillers)
   expect "{told.align(pair)}" == "0-1 1-0"
+}
+
+test "a filler's twin on the other side isn't copied, but can be linked in the usual way" {
+  pairs = [Pair.of_words("has", "a")]
+  pair = Pair.of_words("has a", "a")
+  plain = train(pairs, copies: :on)
+  expect written(plain.matches(pair)) == "1..2=0..1 copy" and "{plain.align(pair)}" == "1-0"
+
+  model = train(pairs, copies: :on, fillers: Fillers { source: ["a"] })
+  expect model.matches(pair).is_empty() and "{model.align(pair)}" == "0-0"
 }
 
 test "training still counts a filler's copies, unless it's an exception too" {

@@ -36,6 +36,15 @@ test "a hand match that shares a token with an earlier one is refused" {
   expect refusal([first, offender]) == InvalidMatch { index: 1, offender, problem: :shares_token }
 }
 
+test "being empty is reported before being out of range, and that before sharing a token" {
+  empty = hand(5, 5, 0, 1)
+  expect refusal([empty]) == InvalidMatch { index: 0, offender: empty, problem: :empty }
+
+  long = hand(0, 3, 1, 2)
+  expect refusal([hand(0, 1, 0, 1), long])
+    == InvalidMatch { index: 1, offender: long, problem: :out_of_range }
+}
+
 test "a refusal says which match is wrong, and why" {
   (given, message) = each(
     ([hand(0, 1, 0, 1), hand(1, 1, 0, 1)], "the match 1..1 to 0..1 is empty"),
