@@ -39,7 +39,7 @@ pub fn train_annotated(
   claim result.has_fillers(fillers)
 
   knowledge = Knowledge.new(glossary, copies)
-  matches = parallel.map(pairs, one => knowledge.matches(one.pair, one.matches))
+  matches = parallel.map(pairs, one => knowledge.matches(one.pair, one.matches, FillerSets {}))
   train_given(pairs.map(one => one.pair), matches, options, knowledge).with_fillers(fillers)
 }
 
@@ -49,7 +49,7 @@ pub fn Model.matches_annotated(self, annotated: AnnotatedPair) -> List<Match> {
   claim @finds_matches() or result == annotated.matches
   claim @copies_no_filler(annotated.pair, result)
 
-  @knowledge.matches(annotated.pair, annotated.matches)
+  @knowledge.matches(annotated.pair, annotated.matches, @fillers)
 }
 
 // The same as `choices`, with the pair's hand matches.

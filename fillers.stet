@@ -6,17 +6,17 @@ part of wordalign
 // to its own side, but a token that's in either is never matched with its copy.
 pub data Fillers { source: List<Text> = [], target: List<Text> = [] }
 
+// The same lists, for looking tokens up.
+type FillerSets { source: Set<Text> = Set(), target: Set<Text> = Set() }
+
 // Fillers are added to a model that's already trained, so training can't depend on them.
 fn Model.with_fillers(take self, fillers: Fillers) -> Model {
-  @source_fillers = Set.of(fillers.source)
-  @target_fillers = Set.of(fillers.target)
-  if edit @knowledge.uncopied is some(uncopied) {
-    uncopied.extend(fillers.source)
-    uncopied.extend(fillers.target)
-  }
-
+  @fillers = FillerSets { source: Set.of(fillers.source), target: Set.of(fillers.target) }
   self
 }
+
+// A copy would link the token on both sides, so being in either list stops it.
+fn FillerSets.stops_copy(self, token: Str) -> Bool { @source.has(token) or @target.has(token) }
 
 // Takes away each filler's id, so that it keeps its position, but neither chooses nor is chosen.
 fn hide_fillers(edit ids: [TokenId?], tokens: [Text], fillers: Set<Text>) {
@@ -36,8 +36,8 @@ fn Model.skipped(self, pair: Pair, matches: [Match]) -> Skipped {
   claim if @has_fillers(Fillers {}) { result == Skipped {} }
 
   Skipped {
-    sources: unmatched_fillers(pair.source, @source_fillers, matches.map(one => one.source)),
-    targets: unmatched_fillers(pair.target, @target_fillers, matches.map(one => one.target)),
+    sources: unmatched_fillers(pair.source, @fillers.source, matches.map(one => one.source)),
+    targets: unmatched_fillers(pair.target, @fillers.target, matches.map(one => one.target)),
   }
 }
 
@@ -56,8 +56,8 @@ fn unmatched_fillers(tokens: [Text], fillers: Set<Text>, matched: [Span]) -> Lis
 // The model's fillers are just these, each on its own side.
 pub spec fn Model.has_fillers(self, fillers: Fillers) -> Bool {
   every token: Text {
-    @source_fillers.has(token) == fillers.source.has(token)
-      and @target_fillers.has(token) == fillers.target.has(token)
+    @fillers.source.has(token) == fillers.source.has(token)
+      and @fillers.target.has(token) == fillers.target.has(token)
   }
 }
 
@@ -67,14 +67,25 @@ pub spec fn Model.skips_fillers(self, pair: Pair, matches: [Match], found: Align
     and found.target_size == pair.target.size
     and every link in found.links {
       (any one in matches { one.origin is not :copy and matching.joins(link, one) })
-        or not (@source_fillers.has(pair.source[link.source])
-          or @target_fillers.has(pair.target[link.target]))
+        or not (@fillers.source.has(pair.source[link.source])
+          or @fillers.target.has(pair.target[link.target]))
     }
 }
 
 // No token of a copy, on either side, is in either list of fillers.
 pub spec fn Model.copies_no_filler(self, pair: Pair, matches: [Match]) -> Bool {
-  copies_none_of(pair, matches, @source_fillers) and copies_none_of(pair, matches, @target_fillers)
+  every one in matches { one.origin is not :copy or @fillers.are_outside(pair, one) }
+}
+
+// Neither of the match's spans has a token from either list.
+spec fn FillerSets.are_outside(self, pair: Pair, one: Match) -> Bool {
+  @are_outside_span(pair.source, one.source) and @are_outside_span(pair.target, one.target)
+}
+
+spec fn FillerSets.are_outside_span(self, tokens: [Text], span: Span) -> Bool {
+  every at, token in tokens {
+    not (alignment.lies_in(at, span) and (@source.has(token) or @target.has(token)))
+  }
 }
 
 // No token is cut off by fillers. If a chosen link has nothing but unmatched fillers between it and
@@ -91,8 +102,8 @@ pub spec fn Model.grows_past_fillers(
   every link in chosen.forward.links + chosen.backward.links {
     if any agreed in chosen.forward.links {
       chosen.backward.links.has(agreed)
-        and only_fillers_between(agreed.source, link.source, pair.source, @source_fillers, sources)
-        and only_fillers_between(agreed.target, link.target, pair.target, @target_fillers, targets)
+        and only_fillers_between(agreed.source, link.source, pair.source, @fillers.source, sources)
+        and only_fillers_between(agreed.target, link.target, pair.target, @fillers.target, targets)
     } {
       has_source(found.links, link) and has_target(found.links, link)
     }
@@ -141,9 +152,9 @@ proof fn Model.skipping_grows_past_fillers(
 
   prove every link in chosen.forward.links + chosen.backward.links {
     every agreed in chosen.forward.links {
-      if only_fillers_between(agreed.source, link.source, pair.source, @source_fillers, sources)
+      if only_fillers_between(agreed.source, link.source, pair.source, @fillers.source, sources)
           and only_fillers_between(
-            agreed.target, link.target, pair.target, @target_fillers, targets,
+            agreed.target, link.target, pair.target, @fillers.target, targets,
           ) {
         agreed == link or alignment.are_neighbors(agreed, link, skipped)
       }

@@ -8,32 +8,30 @@ pub type Copies = off | on | all_but(List<Text>)
 
 type Knowledge {
   glossary: Glossary,
-  // The tokens that aren't copied, or none if copies are off. After training, fillers join them.
-  uncopied: Set<Text>?,
+  // The tokens that the user said not to copy, or none if copies are off.
+  copy_exceptions: Set<Text>?,
 }
 
 fn Knowledge.new(take glossary: Glossary, copies: Copies) -> Knowledge {
-  uncopied: Set<Text>? = match copies {
+  copy_exceptions: Set<Text>? = match copies {
     :off => none
     :on => Set<Text>()
     :all_but(exceptions) => Set.of(exceptions)
   }
 
-  Knowledge { glossary, uncopied }
+  Knowledge { glossary, copy_exceptions }
 }
 
-fn Knowledge.is_empty(self) -> Bool { @glossary.is_empty() and @uncopied is none }
+fn Knowledge.is_empty(self) -> Bool { @glossary.is_empty() and @copy_exceptions is none }
 
 // Returns the hand matches and those that can be added to them, in source order.
-fn Knowledge.matches(self, pair: Pair, hand: [Match]) -> List<Match> {
+fn Knowledge.matches(self, pair: Pair, hand: [Match], fillers: FillerSets) -> List<Match> {
   proved require are_matches_of(pair, hand)
 
   claim are_matches_of(pair, result) and extends(result, hand)
   claim if @is_empty() { result == hand }
   claim every one in result {
-    hand.has(one)
-      or one.origin is :glossary
-      or (@uncopied is some(uncopied) and avoids(pair, one, uncopied))
+    hand.has(one) or one.origin is :glossary or fillers.are_outside(pair, one)
   }
 
   if @is_empty() { return hand }
@@ -46,23 +44,25 @@ fn Knowledge.matches(self, pair: Pair, hand: [Match]) -> List<Match> {
   }
 
   @glossary.match_terms(pair, edit found)
-  if @uncopied is some(uncopied) { match_copies(pair, uncopied, edit found) }
+  if @copy_exceptions is some(exceptions) { match_copies(pair, exceptions, fillers, edit found) }
   found.in_source_order()
 }
 
 // Each token acts as a glossary entry for itself. No two of them compete, so any order will do.
-fn match_copies(pair: Pair, uncopied: Set<Text>, edit found: Matching) {
+fn match_copies(pair: Pair, exceptions: Set<Text>, fillers: FillerSets, edit found: Matching) {
   proved require found.is_for(pair.source.size, pair.target.size)
 
   claim found.is_for(pair.source.size, pair.target.size)
     and extends(found.matches, old found.matches)
-  claim every one in found.matches { (old found.matches).has(one) or avoids(pair, one, uncopied) }
+  claim every one in found.matches {
+    (old found.matches).has(one) or fillers.are_outside(pair, one)
+  }
 
   targets = spans_by_token(pair.target)
   for token, sources in spans_by_token(pair.source) {
-    if targets.get(token) is some(twins) and not uncopied.has(token) {
-      found.add_in_order(sources, twins, :copy)
-    }
+    twins = targets.get(token) else continue
+    if exceptions.has(token) or fillers.stops_copy(token) { continue }
+    found.add_in_order(sources, twins, :copy)
   }
 }
 
@@ -74,6 +74,7 @@ fn spans_by_token(tokens: [Text]) -> Map<Str, List<Span>> {
   }
 
   var spans = Map<Str, List<Span>>()
+  spans.reserve(tokens.size)
   for at, token in tokens {
     spans.get_or_insert(token, []).push(Span { start: at, end: at + 1 })
   }
@@ -87,7 +88,7 @@ pub fn Model.matches(self, pair: Pair) -> List<Match> {
   claim @finds_matches() or result.is_empty()
   claim @copies_no_filler(pair, result)
 
-  @knowledge.matches(pair, [])
+  @knowledge.matches(pair, [], @fillers)
 }
 
 // It was given a glossary with an entry, or copies are on.
@@ -97,17 +98,4 @@ pub spec fn Model.finds_matches(self) -> Bool { not @knowledge.is_empty() }
 pub spec fn are_matches_of(pair: Pair, matches: [Match]) -> Bool {
   matching.are_valid(matches, pair.source.size, pair.target.size)
     and matching.is_in_source_order(matches)
-}
-
-spec fn copies_none_of(pair: Pair, matches: [Match], tokens: Set<Text>) -> Bool {
-  every one in matches { one.origin is not :copy or avoids(pair, one, tokens) }
-}
-
-// Neither of the match's spans has any of the tokens.
-spec fn avoids(pair: Pair, one: Match, tokens: Set<Text>) -> Bool {
-  has_none_of(pair.source, one.source, tokens) and has_none_of(pair.target, one.target, tokens)
-}
-
-spec fn has_none_of(side: [Text], span: Span, tokens: Set<Text>) -> Bool {
-  every at, token in side { not (alignment.lies_in(at, span) and tokens.has(token)) }
 }

@@ -55,17 +55,11 @@ pub type Model {
   backward: Direction,
   options: Options,
   knowledge: Knowledge,
-  source_fillers: Set<Text> = Set(),
-  target_fillers: Set<Text> = Set(),
+  fillers: FillerSets = FillerSets {},
 }
   claim @forward.is_sorted() and @backward.is_sorted()
   claim every a: TokenId {
     every b: TokenId { @forward.lists(a, b) == @backward.lists(b, a) }
-  }
-  claim if @knowledge.uncopied is some(uncopied) {
-    every token: Text {
-      if @source_fillers.has(token) or @target_fillers.has(token) { uncopied.has(token) }
-    }
   }
 
 // Either direction has a probability for the two tokens.
@@ -108,7 +102,7 @@ pub fn train(
   claim result.has_fillers(fillers)
 
   knowledge = Knowledge.new(glossary, copies)
-  matches = parallel.map(pairs, pair => knowledge.matches(pair, []))
+  matches = parallel.map(pairs, pair => knowledge.matches(pair, [], FillerSets {}))
   train_given(pairs, matches, options, knowledge).with_fillers(fillers)
 }
 
@@ -202,8 +196,8 @@ fn Model.choices_given(self, pair: Pair, matches: [Match]) -> Choices {
 
   var source = unmatched_ids(@sources, pair.source, matches.map(one => one.source))
   var target = unmatched_ids(@targets, pair.target, matches.map(one => one.target))
-  if not @source_fillers.is_empty() { hide_fillers(edit source, pair.source, @source_fillers) }
-  if not @target_fillers.is_empty() { hide_fillers(edit target, pair.target, @target_fillers) }
+  if not @fillers.source.is_empty() { hide_fillers(edit source, pair.source, @fillers.source) }
+  if not @fillers.target.is_empty() { hide_fillers(edit target, pair.target, @fillers.target) }
 
   Choices {
     forward: matching.linked(chosen_links(@forward, source, target, @options), matches),
