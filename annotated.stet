@@ -70,7 +70,8 @@ pub fn Model.align_annotated(self, annotated: AnnotatedPair) -> Alignment {
   claim keeps(result, matches) and keeps_whole(result, matches)
 
   // So all that's claimed of growing holds here too.
-  claim result == grow_past(chosen.forward, chosen.backward, @skipped(annotated.pair, matches))
+  claim result
+    == grow_past(chosen.forward, chosen.backward, @masked(annotated.pair, matches).skipped())
   claim if @has_fillers(Fillers {}) { result == Alignment.grow(chosen.forward, chosen.backward) }
 
   @align_given(annotated.pair, @matches_annotated(annotated))

@@ -1,4 +1,8 @@
-// Little words with no counterpart, which the user names so that they stay unlinked.
+// Tokens that the user lists so that they stay unlinked. A filler does three things to a pair:
+// - It isn't matched with its copy (`stops_copy`).
+// - Unless it's matched, it neither chooses a partner nor is chosen (`MaskedSide.ids`).
+// - Unless it's matched, growing passes over it (`MaskedSide.skipped`).
+// It does none of them in training.
 
 part of wordalign
 
@@ -18,27 +22,54 @@ fn Model.with_fillers(take self, fillers: Fillers) -> Model {
 // A copy would link the token on both sides, so being in either list stops it.
 fn FillerSets.stops_copy(self, token: Str) -> Bool { @source.has(token) or @target.has(token) }
 
-// Takes away each filler's id, so that it keeps its position, but neither chooses nor is chosen.
-fn hide_fillers(edit ids: [TokenId?], tokens: [Text], fillers: Set<Text>) {
-  proved require ids.size == tokens.size
+// One side of a pair, as choosing and growing see it. Every token keeps its position.
+data MaskedSide {
+  // A token has no id if it's unknown, matched or a filler, and so neither chooses nor is chosen.
+  ids: List<TokenId?>,
+  // Which tokens are unmatched fillers.
+  skipped: List<Bool>,
+}
 
-  claim every at, token in tokens {
-    ids[at] == if fillers.has(token) { none } else { (old ids)[at] }
-  }
+data MaskedPair { source: MaskedSide, target: MaskedSide }
 
-  for at, token in tokens {
-    if fillers.has(token) { ids[at] = none }
+fn MaskedPair.skipped(take self) -> Skipped {
+  Skipped { sources: take @source.skipped, targets: take @target.skipped }
+}
+
+fn Model.masked(self, pair: Pair, matches: [Match]) -> MaskedPair {
+  claim if @has_fillers(Fillers {}) { result.skipped() == Skipped {} }
+
+  MaskedPair {
+    source: masked_side(pair.source, matches.map(one => one.source), @sources, @fillers.source),
+    target: masked_side(pair.target, matches.map(one => one.target), @targets, @fillers.target),
   }
 }
 
-// Growing passes over each filler that isn't part of a match.
-fn Model.skipped(self, pair: Pair, matches: [Match]) -> Skipped {
-  claim if @has_fillers(Fillers {}) { result == Skipped {} }
-
-  Skipped {
-    sources: unmatched_fillers(pair.source, @fillers.source, matches.map(one => one.source)),
-    targets: unmatched_fillers(pair.target, @fillers.target, matches.map(one => one.target)),
+fn masked_side(
+  tokens: [Text],
+  matched: [Span],
+  vocabulary: Vocabulary,
+  fillers: Set<Text>,
+) -> MaskedSide {
+  claim result.ids.size == tokens.size
+  claim every at, id in result.ids {
+    id is none
+      or (id == id_of(vocabulary, tokens[at])
+        and not fillers.has(tokens[at])
+        and every span in matched { not alignment.lies_in(at, span) })
   }
+
+  claim every at: Int {
+    alignment.is_skipped(at, result.skipped) == is_unmatched_filler(at, tokens, fillers, matched)
+  }
+
+  skipped = unmatched_fillers(tokens, fillers, matched)
+  var ids = List.filled_by(tokens.size, at => {
+    if skipped.get(at) == true { none } else { id_of(vocabulary, tokens[at]) }
+  })
+
+  for span in matched { ids[span.start..span.end].fill(none) }
+  MaskedSide { ids, skipped }
 }
 
 fn unmatched_fillers(tokens: [Text], fillers: Set<Text>, matched: [Span]) -> List<Bool> {
@@ -46,12 +77,15 @@ fn unmatched_fillers(tokens: [Text], fillers: Set<Text>, matched: [Span]) -> Lis
     alignment.is_skipped(at, result) == is_unmatched_filler(at, tokens, fillers, matched)
   }
 
+  // An empty list marks no token, and saves a lookup for each one.
   if fillers.is_empty() { return [] }
 
   var found = tokens.map(token => fillers.has(token))
   for span in matched { found[span.start..span.end].fill(false) }
   found
 }
+
+// The claims are written in terms of these definitions.
 
 // The model's fillers are just these, each on its own side.
 pub spec fn Model.has_fillers(self, fillers: Fillers) -> Bool {
@@ -138,7 +172,7 @@ proof fn Model.skipping_grows_past_fillers(
 ) {
   require @skips_fillers(pair, matches, chosen.forward)
   require @skips_fillers(pair, matches, chosen.backward)
-  require skipped == @skipped(pair, matches)
+  require skipped == @masked(pair, matches).skipped()
   require grown == grow_past(chosen.forward, chosen.backward, skipped)
 
   claim @grows_past_fillers(pair, matches, chosen, grown)

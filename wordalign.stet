@@ -194,30 +194,16 @@ fn Model.choices_given(self, pair: Pair, matches: [Match]) -> Choices {
 
   claim @may_choose(pair, matches, result)
 
-  var source = unmatched_ids(@sources, pair.source, matches.map(one => one.source))
-  var target = unmatched_ids(@targets, pair.target, matches.map(one => one.target))
-  if not @fillers.source.is_empty() { hide_fillers(edit source, pair.source, @fillers.source) }
-  if not @fillers.target.is_empty() { hide_fillers(edit target, pair.target, @fillers.target) }
-
-  Choices {
-    forward: matching.linked(chosen_links(@forward, source, target, @options), matches),
-    backward: matching.linked(chosen_links(@backward, target, source, @options).flipped(), matches),
-  }
+  @choices_in(@masked(pair, matches), matches)
 }
 
-// Like an unknown token, a matched one has no id, so it keeps its position, but neither chooses nor
-// is chosen.
-fn unmatched_ids(vocabulary: Vocabulary, tokens: [Text], matched: [Span]) -> List<TokenId?> {
-  claim result.size == tokens.size
-  claim every at, id in result {
-    id is none
-      or (id == id_of(vocabulary, tokens[at])
-        and every span in matched { not alignment.lies_in(at, span) })
+fn Model.choices_in(self, masked: MaskedPair, matches: [Match]) -> Choices {
+  forward = chosen_links(@forward, masked.source.ids, masked.target.ids, @options)
+  backward = chosen_links(@backward, masked.target.ids, masked.source.ids, @options).flipped()
+  Choices {
+    forward: matching.linked(forward, matches),
+    backward: matching.linked(backward, matches),
   }
-
-  var ids = tokens.map(token => id_of(vocabulary, token))
-  for span in matched { ids[span.start..span.end].fill(none) }
-  ids
 }
 
 fn chosen_links(
@@ -266,7 +252,8 @@ pub fn Model.align(self, pair: Pair) -> Alignment {
   claim keeps(result, @matches(pair)) and keeps_whole(result, @matches(pair))
 
   // So all that's claimed of growing holds here, and the forward direction goes first.
-  claim result == grow_past(chosen.forward, chosen.backward, @skipped(pair, @matches(pair)))
+  claim result
+    == grow_past(chosen.forward, chosen.backward, @masked(pair, @matches(pair)).skipped())
   claim if @has_fillers(Fillers {}) { result == Alignment.grow(chosen.forward, chosen.backward) }
 
   @align_given(pair, @matches(pair))
@@ -277,8 +264,9 @@ fn Model.align_given(self, pair: Pair, matches: [Match]) -> Alignment {
 
   claim @grows_past_fillers(pair, matches, @choices_given(pair, matches), result)
 
-  choices = @choices_given(pair, matches)
-  skipped = @skipped(pair, matches)
+  masked = @masked(pair, matches)
+  choices = @choices_in(masked, matches)
+  skipped = masked.skipped()
   grown = grow_past(choices.forward, choices.backward, skipped)
   proof @skipping_grows_past_fillers(pair, matches, choices, skipped, grown)
   proof matching.kept_matches_are_whole(grown, matches)
