@@ -28,19 +28,10 @@ pub fn train_annotated(
   copies: Copies = :off,
   fillers: Fillers = Fillers {},
 ) -> Model {
-  claim every a: Text {
-    every b: Text {
-      result.saw_together(a, b)
-        == any one in pairs { one.pair.source.has(a) and one.pair.target.has(b) }
-    }
-  }
+  claim result.is_trained_on(pairs.map(one => one.pair), glossary, copies, fillers)
 
-  claim result.finds_matches() == (not glossary.is_empty() or copies is not :off)
-  claim result.has_fillers(fillers)
-
-  knowledge = Knowledge.new(glossary, copies)
-  matches = parallel.map(pairs, one => knowledge.matches(one.pair, one.matches, FillerSets {}))
-  train_given(pairs.map(one => one.pair), matches, options, knowledge).with_fillers(fillers)
+  hand = pairs.map(one => one.matches)
+  train_with_hand_matches(pairs.map(one => one.pair), hand, options, glossary, copies, fillers)
 }
 
 // The same as `matches`, with the pair's hand matches, which are found first.

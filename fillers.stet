@@ -13,10 +13,8 @@ pub data Fillers { source: List<Text> = [], target: List<Text> = [] }
 // The same lists, for looking tokens up.
 type FillerSets { source: Set<Text> = Set(), target: Set<Text> = Set() }
 
-// Fillers are added to a model that's already trained, so training can't depend on them.
-fn Model.with_fillers(take self, fillers: Fillers) -> Model {
-  @fillers = FillerSets { source: Set.of(fillers.source), target: Set.of(fillers.target) }
-  self
+fn FillerSets.new(fillers: Fillers) -> FillerSets {
+  FillerSets { source: Set.of(fillers.source), target: Set.of(fillers.target) }
 }
 
 // A copy would link the token on both sides, so being in either list stops it.

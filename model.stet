@@ -11,19 +11,12 @@ pub type Model {
   backward: Direction,
   options: Options,
   knowledge: Knowledge,
-  fillers: FillerSets = FillerSets {},
+  fillers: FillerSets,
 }
   claim @forward.is_sorted() and @backward.is_sorted()
   claim every a: TokenId {
     every b: TokenId { @forward.lists(a, b) == @backward.lists(b, a) }
   }
-
-// Either direction has a probability for the two tokens.
-pub spec fn Model.saw_together(self, source: Str, target: Str) -> Bool {
-  @sources.position(source) is some(source_id)
-    and @targets.position(target) is some(target_id)
-    and (@forward.lists(source_id, target_id) or @backward.lists(target_id, source_id))
-}
 
 // Trains the two directions separately, each on its own core if there are two. The model keeps the
 // glossary, the choice of copies and the fillers, for later pairs. Fillers don't change what's
@@ -35,54 +28,29 @@ pub fn train(
   copies: Copies = :off,
   fillers: Fillers = Fillers {},
 ) -> Model {
-  claim every a: Text {
-    every b: Text {
-      result.saw_together(a, b) == any pair in pairs { pair.source.has(a) and pair.target.has(b) }
-    }
-  }
+  claim result.is_trained_on(pairs, glossary, copies, fillers)
 
-  claim result.finds_matches() == (not glossary.is_empty() or copies is not :off)
-  claim result.has_fillers(fillers)
-
-  knowledge = Knowledge.new(glossary, copies)
-  matches = parallel.map(pairs, pair => knowledge.matches(pair, [], FillerSets {}))
-  train_given(pairs, matches, options, knowledge).with_fillers(fillers)
+  train_with_hand_matches(pairs, pairs.map(_ => List<Match>()), options, glossary, copies, fillers)
 }
 
-// There's a list of matches for each pair.
-fn train_given(
+fn train_with_hand_matches(
   pairs: [Pair],
-  matches: [List<Match>],
+  hand: [List<Match>],
   options: Options,
-  take knowledge: Knowledge,
+  glossary: Glossary,
+  copies: Copies,
+  fillers: Fillers,
 ) -> Model {
-  claim every a: Text {
-    every b: Text {
-      result.saw_together(a, b) == any pair in pairs { pair.source.has(a) and pair.target.has(b) }
-    }
-  }
+  proved require hand.size == pairs.size
+  proved require every at, pair in pairs { are_matches_of(pair, hand[at]) }
 
-  claim identical(result.knowledge, old knowledge)
+  claim result.is_trained_on(pairs, glossary, copies, fillers)
 
-  var source = Side.new(), target = Side.new()
-  for at, pair in pairs {
-    invariant source.bounds.size == at and target.bounds.size == at
-    invariant every done in 0..at {
-      every token: Text {
-        source.has_token(done, token) == pairs[done].source.has(token)
-      }
-    }
-
-    invariant every done in 0..at {
-      every token: Text {
-        target.has_token(done, token) == pairs[done].target.has(token)
-      }
-    }
-
-    source.add(pair.source)
-    target.add(pair.target)
-  }
-
+  // Matches are found as if there were no fillers, so that those don't change what's learned.
+  knowledge = Knowledge.new(glossary, copies)
+  matches =
+    parallel.filled_by(pairs.size, at => knowledge.matches(pairs[at], hand[at], FillerSets {}))
+  (source, target) = sides_of(pairs)
   (forward, backward) = parallel.both_complete(
     () => training.train(source, target, matches, options),
     () => training.train(target, source, matches.map(matching.flipped), options),
@@ -95,5 +63,59 @@ fn train_given(
     backward,
     options,
     knowledge,
+    fillers: FillerSets.new(fillers),
   }
+}
+
+// Returns the pairs' sources and their targets.
+fn sides_of(pairs: [Pair]) -> (Side, Side) {
+  claim are_sides_of(pairs, result.0, result.1)
+
+  var source = Side.new(), target = Side.new()
+  for at, pair in pairs {
+    invariant are_sides_of(pairs[..at], source, target)
+
+    source.add(pair.source)
+    target.add(pair.target)
+  }
+
+  (source, target)
+}
+
+// The claims are written in terms of these definitions.
+
+// What both ways of training promise. The model has seen together just the tokens that share a
+// pair, finds matches only if it was told how, and has the fillers that it was given.
+pub spec fn Model.is_trained_on(
+  self,
+  pairs: [Pair],
+  glossary: Glossary,
+  copies: Copies,
+  fillers: Fillers,
+) -> Bool {
+  (every a: Text {
+    every b: Text {
+      @saw_together(a, b) == any pair in pairs { pair.source.has(a) and pair.target.has(b) }
+    }
+  })
+    and @finds_matches() == (not glossary.is_empty() or copies is not :off)
+    and @has_fillers(fillers)
+}
+
+// Either direction has a probability for the two tokens.
+pub spec fn Model.saw_together(self, source: Str, target: Str) -> Bool {
+  @sources.position(source) is some(source_id)
+    and @targets.position(target) is some(target_id)
+    and (@forward.lists(source_id, target_id) or @backward.lists(target_id, source_id))
+}
+
+spec fn are_sides_of(pairs: [Pair], source: Side, target: Side) -> Bool {
+  source.bounds.size == pairs.size
+    and target.bounds.size == pairs.size
+    and (every at, pair in pairs {
+      every token: Text { source.has_token(at, token) == pair.source.has(token) }
+    })
+    and every at, pair in pairs {
+      every token: Text { target.has_token(at, token) == pair.target.has(token) }
+    }
 }
