@@ -63,31 +63,7 @@ fn Growth.free_ends(self, link: Link) -> Int {
 pub fn Alignment.grow(forward: Alignment, backward: Alignment) -> Alignment {
   require forward.source_size == backward.source_size, forward.target_size == backward.target_size
 
-  spec shared = forward.links.filter(link => backward.links.has(link))
-
-  claim result.source_size == forward.source_size and result.target_size == forward.target_size
-  claim every link in forward.links {
-    if backward.links.has(link) { result.links.has(link) }
-  }
-
-  claim every link in result.links { forward.links.has(link) or backward.links.has(link) }
-
-  // A chosen link is only left out if one of its tokens has another.
-  claim every link in forward.links + backward.links {
-    has_source(result.links, link) or has_target(result.links, link)
-  }
-
-  // Next to an agreed link, it's only left out if both of them have.
-  claim every link in forward.links + backward.links {
-    if any other in shared { are_neighbors(other, link, Skipped {}) } {
-      has_source(result.links, link) and has_target(result.links, link)
-    }
-  }
-
-  // A link that only one direction chose never joins two tokens that both have agreed links.
-  claim every link in result.links {
-    shared.has(link) or not (has_source(shared, link) and has_target(shared, link))
-  }
+  claim is_grown_from(result, forward, backward, Skipped {})
 
   grow_past(forward, backward, Skipped {})
 }
@@ -98,40 +74,22 @@ pub fn grow_past(forward: Alignment, backward: Alignment, skipped: Skipped) -> A
   proved require forward.source_size == backward.source_size
   proved require forward.target_size == backward.target_size
 
-  spec shared = forward.links.filter(link => backward.links.has(link))
-
-  claim result.source_size == forward.source_size and result.target_size == forward.target_size
-  claim every link in forward.links {
-    if backward.links.has(link) { result.links.has(link) }
-  }
-
-  claim every link in result.links { forward.links.has(link) or backward.links.has(link) }
-
-  // A chosen link is only left out if one of its tokens has another.
-  claim every link in forward.links + backward.links {
-    has_source(result.links, link) or has_target(result.links, link)
-  }
-
-  // Next to an agreed link, it's only left out if both of them have.
-  claim every link in forward.links + backward.links {
-    if any other in shared { are_neighbors(other, link, skipped) } {
-      has_source(result.links, link) and has_target(result.links, link)
-    }
-  }
-
-  // A link that only one direction chose never joins two tokens that both have agreed links.
-  claim every link in result.links {
-    shared.has(link) or not (has_source(shared, link) and has_target(shared, link))
-  }
+  claim is_grown_from(result, forward, backward, skipped)
 
   chosen = forward.links + backward.links
   chosen_backward = Set.of(backward.links)
   agreed = forward.links.filter(link => chosen_backward.has(link))
-  prove agreed == shared
+  prove agreed == forward.links.filter(link => backward.links.has(link))
   kept = grown_from(agreed, chosen, skipped)
   spec unsorted = kept
   grown = Alignment.of_fitting(forward.source_size, forward.target_size, kept)
   proof same_ends(unsorted, grown.links)
+
+  // The proof is found without this step, but much more slowly.
+  prove every link in grown.links {
+    agreed.has(link) or not (has_source(agreed, link) and has_target(agreed, link))
+  }
+
   grown
 }
 
@@ -229,6 +187,37 @@ fn Growth.fill_in(edit self, candidates: [Link]) {
 }
 
 // The claims are written in terms of these definitions, which share nothing with the code.
+
+// What growing promises.
+pub spec fn is_grown_from(
+  grown: Alignment,
+  forward: Alignment,
+  backward: Alignment,
+  skipped: Skipped,
+) -> Bool {
+  agreed = forward.links.filter(link => backward.links.has(link))
+  grown.source_size == forward.source_size
+    and grown.target_size == forward.target_size
+    // It has every link that both directions chose, and none that neither chose.
+    and (every link in forward.links {
+      if backward.links.has(link) { grown.links.has(link) }
+    })
+    and (every link in grown.links { forward.links.has(link) or backward.links.has(link) })
+    // A chosen link is only left out if one of its tokens has another.
+    and (every link in forward.links + backward.links {
+      has_source(grown.links, link) or has_target(grown.links, link)
+    })
+    // Next to an agreed link, it's only left out if both of them have.
+    and (every link in forward.links + backward.links {
+      if any other in agreed { are_neighbors(other, link, skipped) } {
+        has_source(grown.links, link) and has_target(grown.links, link)
+      }
+    })
+    // A link that only one direction chose never joins two tokens that both have agreed links.
+    and every link in grown.links {
+      agreed.has(link) or not (has_source(agreed, link) and has_target(agreed, link))
+    }
+}
 
 pub spec fn has_source(links: [Link], link: Link) -> Bool {
   any other in links { other.source == link.source }
