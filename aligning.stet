@@ -4,26 +4,7 @@ part of wordalign
 
 // Links the tokens of a pair, which needn't be one that the model was trained on.
 pub fn Model.align(self, pair: Pair) -> Alignment {
-  spec chosen = @choices(pair)
-
-  claim result.source_size == pair.source.size and result.target_size == pair.target.size
-  claim every link in chosen.forward.links {
-    if chosen.backward.links.has(link) { result.links.has(link) }
-  }
-
-  claim every link in result.links {
-    chosen.forward.links.has(link) or chosen.backward.links.has(link)
-  }
-
-  claim @supports(pair, result)
-  claim @skips_fillers(pair, @matches(pair), result)
-  claim @grows_past_fillers(pair, @matches(pair), chosen, result)
-  claim keeps(result, @matches(pair)) and keeps_whole(result, @matches(pair))
-
-  // So all that's claimed of growing holds here, and the forward direction goes first.
-  claim result
-    == grow_past(chosen.forward, chosen.backward, @masked(pair, @matches(pair)).skipped())
-  claim if @has_fillers(Fillers {}) { result == Alignment.grow(chosen.forward, chosen.backward) }
+  claim @may_align(pair, @matches(pair), @choices(pair), result)
 
   @align_given(pair, @matches(pair))
 }
@@ -31,7 +12,7 @@ pub fn Model.align(self, pair: Pair) -> Alignment {
 fn Model.align_given(self, pair: Pair, matches: [Match]) -> Alignment {
   proved require are_matches_of(pair, matches) and @copies_no_filler(pair, matches)
 
-  claim @grows_past_fillers(pair, matches, @choices_given(pair, matches), result)
+  claim @may_align(pair, matches, @choices_given(pair, matches), result)
 
   masked = @masked(pair, matches)
   choices = @choices_in(masked, matches)
@@ -50,4 +31,26 @@ pub fn Model.align_all(self, pairs: [Pair]) -> List<Alignment> {
   claim every at, pair in pairs { @skips_fillers(pair, @matches(pair), result[at]) }
 
   parallel.map(pairs, pair => @align(pair))
+}
+
+// What aligning promises, for a plain pair or an annotated one, given its matches and its choices.
+pub spec fn Model.may_align(
+  self,
+  pair: Pair,
+  matches: [Match],
+  chosen: Choices,
+  found: Alignment,
+) -> Bool {
+  skipped = @masked(pair, matches).skipped()
+  @supports_given(pair, matches, found)
+    and @skips_fillers(pair, matches, found)
+    and @grows_past_fillers(pair, matches, chosen, found)
+    and keeps(found, matches)
+    and keeps_whole(found, matches)
+    and is_grown_from(found, chosen.forward, chosen.backward, skipped)
+    // The forward direction goes first, and with no fillers, nothing is passed over.
+    and found == grow_past(chosen.forward, chosen.backward, skipped)
+    and if @has_fillers(Fillers {}) {
+      if Alignment.grow(chosen.forward, chosen.backward) returns plain { found == plain }
+    }
 }

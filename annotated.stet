@@ -53,17 +53,8 @@ pub fn Model.choices_annotated(self, annotated: AnnotatedPair) -> Choices {
 // The same as `align`, with the pair's hand matches.
 pub fn Model.align_annotated(self, annotated: AnnotatedPair) -> Alignment {
   spec matches = @matches_annotated(annotated)
-  spec chosen = @choices_annotated(annotated)
 
-  claim @supports_given(annotated.pair, matches, result)
-  claim @skips_fillers(annotated.pair, matches, result)
-  claim @grows_past_fillers(annotated.pair, matches, chosen, result)
-  claim keeps(result, matches) and keeps_whole(result, matches)
-
-  // So all that's claimed of growing holds here too.
-  claim result
-    == grow_past(chosen.forward, chosen.backward, @masked(annotated.pair, matches).skipped())
-  claim if @has_fillers(Fillers {}) { result == Alignment.grow(chosen.forward, chosen.backward) }
+  claim @may_align(annotated.pair, matches, @choices_annotated(annotated), result)
 
   @align_given(annotated.pair, @matches_annotated(annotated))
 }

@@ -13,7 +13,6 @@ pub data Choices {
 // Returns the two directions' links, before they're combined.
 pub fn Model.choices(self, pair: Pair) -> Choices {
   claim @may_choose(pair, @matches(pair), result)
-  claim @supports(pair, result.forward) and @supports(pair, result.backward)
 
   @choices_given(pair, @matches(pair))
 }

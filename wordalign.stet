@@ -23,7 +23,7 @@ import ./learning/options as training_options
 import ./learning/probability
 import ./learning/side { Side, TokenId, Vocabulary, id_of }
 import ./learning/training
-import ./links/alignment { Skipped, grow_past, has_source, has_target }
+import ./links/alignment { Skipped, grow_past, has_source, has_target, is_grown_from }
 import ./links/matching { Matching, extends, is_matched, keeps, keeps_whole }
 import ./terms { TermId, Terms }
 
