@@ -6,13 +6,13 @@ part of wordalign
 pub fn Model.align(self, pair: Pair) -> Alignment {
   claim @may_align(pair, @matches(pair), @choices(pair), result)
 
-  @align_given(pair, @matches(pair))
+  @align_with_matches(pair, @matches(pair))
 }
 
-fn Model.align_given(self, pair: Pair, matches: [Match]) -> Alignment {
+fn Model.align_with_matches(self, pair: Pair, matches: [Match]) -> Alignment {
   proved require are_matches_of(pair, matches) and @copies_no_filler(pair, matches)
 
-  claim @may_align(pair, matches, @choices_given(pair, matches), result)
+  claim @may_align(pair, matches, @choices_with_matches(pair, matches), result)
 
   masked = @masked(pair, matches)
   choices = @choices_in(masked, matches)
@@ -42,7 +42,7 @@ pub spec fn Model.may_align(
   found: Alignment,
 ) -> Bool {
   skipped = @masked(pair, matches).skipped()
-  @supports_given(pair, matches, found)
+  @supports_with_matches(pair, matches, found)
     and @skips_fillers(pair, matches, found)
     and @grows_past_fillers(pair, matches, chosen, found)
     and keeps(found, matches)

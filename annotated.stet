@@ -47,7 +47,7 @@ pub fn Model.matches_annotated(self, annotated: AnnotatedPair) -> List<Match> {
 pub fn Model.choices_annotated(self, annotated: AnnotatedPair) -> Choices {
   claim @may_choose(annotated.pair, @matches_annotated(annotated), result)
 
-  @choices_given(annotated.pair, @matches_annotated(annotated))
+  @choices_with_matches(annotated.pair, @matches_annotated(annotated))
 }
 
 // The same as `align`, with the pair's hand matches.
@@ -56,7 +56,7 @@ pub fn Model.align_annotated(self, annotated: AnnotatedPair) -> Alignment {
 
   claim @may_align(annotated.pair, matches, @choices_annotated(annotated), result)
 
-  @align_given(annotated.pair, @matches_annotated(annotated))
+  @align_with_matches(annotated.pair, @matches_annotated(annotated))
 }
 
 // The same as `align_all`, with each pair's hand matches.

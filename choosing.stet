@@ -14,10 +14,10 @@ pub data Choices {
 pub fn Model.choices(self, pair: Pair) -> Choices {
   claim @may_choose(pair, @matches(pair), result)
 
-  @choices_given(pair, @matches(pair))
+  @choices_with_matches(pair, @matches(pair))
 }
 
-fn Model.choices_given(self, pair: Pair, matches: [Match]) -> Choices {
+fn Model.choices_with_matches(self, pair: Pair, matches: [Match]) -> Choices {
   proved require are_matches_of(pair, matches) and @copies_no_filler(pair, matches)
 
   claim @may_choose(pair, matches, result)
@@ -69,8 +69,8 @@ fn chosen_links(
 pub spec fn Model.may_choose(self, pair: Pair, matches: [Match], chosen: Choices) -> Bool {
   keeps(chosen.forward, matches)
     and keeps(chosen.backward, matches)
-    and @supports_given(pair, matches, chosen.forward)
-    and @supports_given(pair, matches, chosen.backward)
+    and @supports_with_matches(pair, matches, chosen.forward)
+    and @supports_with_matches(pair, matches, chosen.backward)
     and @skips_fillers(pair, matches, chosen.forward)
     and @skips_fillers(pair, matches, chosen.backward)
     and (every a in chosen.forward.links {
@@ -83,10 +83,15 @@ pub spec fn Model.may_choose(self, pair: Pair, matches: [Match], chosen: Choices
 
 // Each link is in one of the pair's matches, or joins two of its tokens that were seen together.
 pub spec fn Model.supports(self, pair: Pair, found: Alignment) -> Bool {
-  @supports_given(pair, @matches(pair), found)
+  @supports_with_matches(pair, @matches(pair), found)
 }
 
-pub spec fn Model.supports_given(self, pair: Pair, matches: [Match], found: Alignment) -> Bool {
+pub spec fn Model.supports_with_matches(
+  self,
+  pair: Pair,
+  matches: [Match],
+  found: Alignment,
+) -> Bool {
   found.source_size == pair.source.size
     and found.target_size == pair.target.size
     and every link in found.links {
