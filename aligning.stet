@@ -16,6 +16,10 @@ fn Model.align_with_matches(self, pair: Pair, matches: [Match]) -> Alignment {
 
   masked = @masked(pair, matches)
   choices = @choices_in(masked, matches)
+
+  // The proof is found without this step, but much more slowly.
+  prove choices == @choices_with_matches(pair, matches) and @may_choose(pair, matches, choices)
+
   skipped = masked.skipped()
   grown = grow_past(choices.forward, choices.backward, skipped)
   proof @skipping_grows_past_fillers(pair, matches, choices, skipped, grown)

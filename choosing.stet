@@ -22,7 +22,14 @@ fn Model.choices_with_matches(self, pair: Pair, matches: [Match]) -> Choices {
 
   claim @may_choose(pair, matches, result)
 
-  @choices_in(@masked(pair, matches), matches)
+  choices = @choices_in(@masked(pair, matches), matches)
+
+  // Taken all at once, the parts of the claim are too much for a quick search.
+  prove keeps(choices.forward, matches)
+  prove keeps(choices.backward, matches)
+  prove @skips_fillers(pair, matches, choices.forward)
+  prove @skips_fillers(pair, matches, choices.backward)
+  choices
 }
 
 fn Model.choices_in(self, masked: MaskedPair, matches: [Match]) -> Choices {
