@@ -5,6 +5,8 @@
 // the table a row at a time instead, and visits the pairs where that row's token occurs. The row is
 // spread out in a list that's indexed by token, so nothing has to be searched for.
 
+part uniform_start
+
 import math
 import ../links/alignment { Span }
 import ../links/matching { Match }
@@ -39,10 +41,8 @@ pub fn train(from: Side, to: Side, matches: [List<Match>], options: Options) -> 
     every b: TokenId { result.lists(a, b) == share_a_pair(from, a, to, b) }
   }
 
+  var direction = uniform_start(from, to)
   var evidence = Evidence.gather(from, to, options)
-
-  // The rows are made first, since they list even the tokens that matches keep apart.
-  var direction = evidence.uniform_start()
   if matches.any(found => not found.is_empty()) { evidence.confine(from, to, matches, options) }
   for _ in 0..options.rounds { evidence.reestimate(edit direction) }
   direction
@@ -51,27 +51,12 @@ pub fn train(from: Side, to: Side, matches: [List<Match>], options: Options) -> 
 fn Evidence.gather(from: Side, to: Side, options: Options) -> Evidence {
   proved require from.bounds.size == to.bounds.size
 
-  claim result.occurrences.size == from.vocabulary.size and result.tokens == to.ids
-  claim every id, occurrences in result.occurrences {
-    every occurrence in occurrences { is_from(occurrence, id, from, to) }
-  }
-
-  claim every id, occurrences in result.occurrences {
-    every pair, bounds in to.bounds {
-      if from.has_id(pair, id) { has_bounds(occurrences, bounds) }
-    }
-  }
-
   var occurrences = List.filled(from.vocabulary.size, List<Occurrence>())
   var places = List<Place>(), priors = List<Prior>()
   for pair, (from_start, from_end) in from.bounds {
     (start, end) = to.bounds[pair]
     from_places = positions.places(from_end - from_start, options.position_preference)
     for at, place in from_places {
-      invariant every i in from_start..from_start + at {
-        has_bounds(occurrences[from.ids[i]], (start, end))
-      }
-
       occurrences[from.ids[from_start + at]].push(Occurrence { place, start, end })
     }
 
@@ -82,51 +67,6 @@ fn Evidence.gather(from: Side, to: Side, options: Options) -> Evidence {
   }
 
   Evidence { occurrences, tokens: to.ids, places, priors, to_vocabulary_size: to.vocabulary.size }
-}
-
-// Counts the pairs in which a "to" token is across from one "from" token. A pair is known by where
-// its "to" tokens start, and counts once, however often either token is repeated in it.
-type PairCounter { count: u32 = 0, last_start: Int = -1 }
-
-fn PairCounter.add(edit self, occurrence: Occurrence) {
-  if replace(edit @last_start, occurrence.start) != occurrence.start { @count += 1 }
-}
-
-// Gives the same probability to every two tokens that occur together.
-fn Evidence.uniform_start(self) -> Direction {
-  claim result.rows.size == @occurrences.size and result.is_sorted()
-  claim every id, row in result.rows {
-    every token: TokenId { row.tokens.has(token) == @is_across(@occurrences[id], token) }
-  }
-
-  // With no "to" tokens, nothing gets this.
-  chance = probability.share(1, max(@to_vocabulary_size, 1))
-  var rows = List<Row>(), last_row = List.filled(@to_vocabulary_size, -1)
-  var counters = List.filled(@to_vocabulary_size, PairCounter {})
-  for row, occurrences in @occurrences {
-    var tokens = List<TokenId>()
-    for count, occurrence in occurrences {
-      invariant every token, last in last_row {
-        last < row or (last == row and any one in tokens { one == token })
-      }
-
-      invariant every token in tokens { @is_across(occurrences, token) }
-      invariant every done in occurrences[..count] {
-        every at in done.start..done.end { at < @tokens.size and tokens.has(@tokens[at]) }
-      }
-
-      for token in @tokens[occurrence.start..occurrence.end] {
-        if replace(edit last_row[token], row) != row { tokens.push(token) }
-        counters[token].add(occurrence)
-      }
-    }
-
-    tokens.sort_by_int(token => Int(token))
-    shared_pairs = tokens.map(token => replace(edit counters[token], PairCounter {}).count)
-    rows.push(Row { chances: List.filled(tokens.size, chance), shared_pairs, tokens })
-  }
-
-  Direction { rows, unlinked: List.filled(@to_vocabulary_size, chance) }
 }
 
 // Leaves each "from" token across from only the other side of its match, or if it has none, from
@@ -277,23 +217,4 @@ pub spec fn share_a_pair(from: Side, from_id: Int, to: Side, to_id: Int) -> Bool
 
 spec fn have_same_tokens(rows: [Row], others: [Row]) -> Bool {
   rows.size == others.size and every id, row in rows { row.tokens == others[id].tokens }
-}
-
-// The "to" token is across from one of the occurrences.
-spec fn Evidence.is_across(self, occurrences: [Occurrence], token: Int) -> Bool {
-  any occurrence in occurrences {
-    any at in occurrence.start..occurrence.end { at < @tokens.size and @tokens[at] == token }
-  }
-}
-
-// One of the occurrences is across from the sequence with these bounds.
-spec fn has_bounds(occurrences: [Occurrence], bounds: (Size, Size)) -> Bool {
-  any occurrence in occurrences { occurrence.start == bounds.0 and occurrence.end == bounds.1 }
-}
-
-// The occurrence is across from the other side of a pair that has the "from" token.
-spec fn is_from(occurrence: Occurrence, id: Int, from: Side, to: Side) -> Bool {
-  any pair, bounds in to.bounds {
-    from.has_id(pair, id) and occurrence.start == bounds.0 and occurrence.end == bounds.1
-  }
 }
