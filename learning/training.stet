@@ -5,7 +5,7 @@
 // the table a row at a time instead, and visits the pairs where that row's token occurs. The row is
 // spread out in a list that's indexed by token, so nothing has to be searched for.
 
-part uniform_start
+part evidence, uniform_start
 
 import math
 import ../links/alignment { Span }
@@ -17,24 +17,9 @@ import ./probability { Probability }
 import ./side { Side, TokenId }
 import ./sum { Sum }
 
-// One appearance of a "from" token. The "to" tokens across from it are those in start..end. Once
-// the evidence has been confined, they're just those that can come from it.
-data Occurrence { place: Place, start: Size, end: Size }
-
-// What stays the same in every round.
-type Evidence {
-  // For each token in the "from" vocabulary.
-  occurrences: List<List<Occurrence>>,
-  // For each token in the "to" side's sequences.
-  tokens: List<TokenId>,
-  places: List<Place>,
-  priors: List<Prior>,
-  to_vocabulary_size: Size,
-}
-
 // There's a list of matches for each pair, and their sources are on the "from" side.
 pub fn train(from: Side, to: Side, matches: [List<Match>], options: Options) -> Direction {
-  require from.bounds.size == to.bounds.size
+  require from.bounds.size == to.bounds.size, matches.size == from.bounds.size
 
   claim result.is_sorted()
   claim every a: TokenId {
@@ -42,104 +27,9 @@ pub fn train(from: Side, to: Side, matches: [List<Match>], options: Options) -> 
   }
 
   var direction = uniform_start(from, to)
-  var evidence = Evidence.gather(from, to, options)
-  if matches.any(found => not found.is_empty()) { evidence.confine(from, to, matches, options) }
+  evidence = Evidence.gather(from, to, matches, options)
   for _ in 0..options.rounds { evidence.reestimate(edit direction) }
   direction
-}
-
-fn Evidence.gather(from: Side, to: Side, options: Options) -> Evidence {
-  proved require from.bounds.size == to.bounds.size
-
-  var occurrences = List.filled(from.vocabulary.size, List<Occurrence>())
-  var places = List<Place>(), priors = List<Prior>()
-  for pair, (from_start, from_end) in from.bounds {
-    (start, end) = to.bounds[pair]
-    from_places = positions.places(from_end - from_start, options.position_preference)
-    for at, place in from_places {
-      occurrences[from.ids[from_start + at]].push(Occurrence { place, start, end })
-    }
-
-    for place in positions.places(end - start, options.position_preference) {
-      places.push(place)
-      priors.push(place.prior(from_places, options))
-    }
-  }
-
-  Evidence { occurrences, tokens: to.ids, places, priors, to_vocabulary_size: to.vocabulary.size }
-}
-
-// Leaves each "from" token across from only the other side of its match, or if it has none, from
-// only the unmatched tokens. So a round needn't know about matches.
-fn Evidence.confine(edit self, from: Side, to: Side, matches: [List<Match>], options: Options) {
-  // A token's occurrences are in the order of the corpus, and this many of them are done.
-  var done = List.filled(@occurrences.size, 0)
-  for pair, (from_start, from_end) in from.bounds {
-    (start, end) = to.bounds[pair]
-    reaches = @regroup(Span { start, end }, from_end - from_start, matches[pair], options)
-    for at, id in from.ids[from_start..from_end] {
-      edit occurrence = @occurrences[id][done[id]]
-      occurrence.start = reaches[at].start
-      occurrence.end = reaches[at].end
-      done[id] += 1
-    }
-  }
-}
-
-// A "to" token of a pair, and what positions alone say about it.
-data Slot { token: TokenId, place: Place, prior: Prior }
-
-// Reorders one pair's "to" tokens so that each match's are together, and the unmatched ones come
-// last. Each keeps its place in the whole pair. Returns the group that's across from each "from"
-// token.
-fn Evidence.regroup(
-  edit self,
-  bounds: Span,
-  from_size: Size,
-  matches: [Match],
-  options: Options,
-) -> List<Span> {
-  from_places = positions.places(from_size, options.position_preference)
-  matched_places = matches.flat_map(one => copy from_places[one.source.start..one.source.end])
-  var unmatched = List<Slot?>()
-  for at in bounds.start..bounds.end {
-    unmatched.push(Slot { token: @tokens[at], place: @places[at], prior: @priors[at] })
-  }
-
-  matched_size = matches.sum(one => one.target.end - one.target.start)
-  var reaches = List.filled(from_size, Span { start: bounds.start + matched_size, end: bounds.end })
-  var next = bounds.start
-  for one in matches {
-    start = next
-    for at in one.target.start..one.target.end {
-      slot = unmatched[at].take() else panic("no two matches share a token")
-      @put(next, Slot { ..slot, prior: Prior { ..slot.prior, unlinked: 0.0 } })
-      next += 1
-    }
-
-    reaches[one.source.start..one.source.end].fill(Span { start, end: next })
-  }
-
-  for left in unmatched {
-    slot = left else continue
-
-    // If the matched tokens' chance went to the other tokens, stray articles would cling to nouns.
-    forgone = slot.prior.linked * matched_places.sum(place => slot.place.weight(place))
-    @put(next, Slot {
-      ..slot,
-      prior: Prior { ..slot.prior, unlinked: slot.prior.unlinked + forgone },
-    })
-
-    next += 1
-  }
-
-  reaches
-}
-
-fn Evidence.put(edit self, at: Int, slot: Slot) {
-  @tokens[at] = slot.token
-  @places[at] = slot.place
-  @priors[at] = slot.prior
 }
 
 // One round. Each "to" token is shared among the tokens that it may have come from, by how likely
