@@ -28,22 +28,26 @@ pub fn train(from: Side, to: Side, matches: [List<Match>], options: Options) -> 
 
   var direction = uniform_start(from, to)
   evidence = Evidence.gather(from, to, matches, options)
-  for _ in 0..options.rounds { evidence.reestimate(edit direction) }
+
+  // Each round overwrites this list, which is faster than making a new one.
+  var scales = List.filled(evidence.tokens.size, 0.0)
+  for _ in 0..options.rounds { evidence.reestimate(edit direction, edit scales) }
   direction
 }
 
 // One round. Each "to" token is shared among the tokens that it may have come from, by how likely
 // each is to have given it. Then each row's shares are scaled to be its new probabilities.
-fn Evidence.reestimate(self, edit direction: Direction) {
+fn Evidence.reestimate(self, edit direction: Direction, edit scales: [F64]) {
   claim have_same_tokens(direction.rows, old direction.rows)
+
+  summed = @summed_chances(direction.rows)
+  var unlinked_shares = List.filled(@to_vocabulary_size, Sum.new())
 
   // A link's share of a token is the link's probability, times its weight, times that token's
   // scale.
-  var scales = @summed_chances(direction.rows)
-  var unlinked_shares = List.filled(@to_vocabulary_size, Sum.new())
   for at, token in @tokens {
     unlinked = @priors[at].unlinked * direction.unlinked[token]
-    likelihood = @priors[at].linked * scales[at] + unlinked
+    likelihood = @priors[at].linked * summed[at] + unlinked
     unlinked_shares[token].add(unlinked / likelihood)
     scales[at] = @priors[at].linked / likelihood
   }
