@@ -53,26 +53,5 @@ pub fn Side.sequence(self, number: Int) -> [TokenId] {
   @ids[start..end]
 }
 
-// Returns, for each token in the vocabulary, the numbers of the sequences that have it, in order.
-pub fn Side.sequences_by_token(self) -> List<List<Int>> {
-  claim result.size == @vocabulary.size
-  claim every id, numbers in result {
-    every number: Int { numbers.has(number) == @has_id(number, id) }
-  }
-
-  var found = List.filled(@vocabulary.size, List<Int>())
-  for number in 0..@bounds.size {
-    invariant every id, numbers in found {
-      every done: Int { numbers.has(done) == (done < number and @has_id(done, id)) }
-    }
-
-    for id in @sequence(number) {
-      if found[id].last() != number { found[id].push(number) }
-    }
-  }
-
-  found
-}
-
 // Returns none for a token that isn't in the vocabulary.
 pub fn id_of(vocabulary: Vocabulary, token: Str) -> TokenId? { u32(try vocabulary.position(token)) }

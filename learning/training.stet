@@ -29,15 +29,15 @@ pub fn train(from: Side, to: Side, matches: [List<Match>], options: Options) -> 
   var direction = uniform_start(from, to)
   evidence = Evidence.gather(from, to, matches, options)
 
-  // Each round overwrites this list, which is faster than making a new one.
-  var scales = List.filled(evidence.tokens.size, 0.0)
+  // The rounds share this list, which is faster than making a new one in each.
+  var scales = List<F64>()
   for _ in 0..options.rounds { evidence.reestimate(edit direction, edit scales) }
   direction
 }
 
 // One round. Each "to" token is shared among the tokens that it may have come from, by how likely
 // each is to have given it. Then each row's shares are scaled to be its new probabilities.
-fn Evidence.reestimate(self, edit direction: Direction, edit scales: [F64]) {
+fn Evidence.reestimate(self, edit direction: Direction, edit scales: List<F64>) {
   claim have_same_tokens(direction.rows, old direction.rows)
 
   summed = @summed_chances(direction.rows)
@@ -45,6 +45,7 @@ fn Evidence.reestimate(self, edit direction: Direction, edit scales: [F64]) {
 
   // A link's share of a token is the link's probability, times its weight, times that token's
   // scale.
+  scales.grow_to(@tokens.size, 0.0)
   for at, token in @tokens {
     unlinked = @priors[at].unlinked * direction.unlinked[token]
     likelihood = @priors[at].linked * summed[at] + unlinked
