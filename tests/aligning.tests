@@ -1,6 +1,6 @@
 import wordalign { Options, Pair, train }
 import ./corpora { Sentence, Sketches, books, pair_of, pairs_of }
-import ./textbook
+import ./textbook_checks { Reference }
 
 fn linked(source: Str, target: Str) -> Text {
   "{train(books()).align(Pair.of_words(source, target))}"
@@ -81,13 +81,9 @@ test "each direction chooses what the textbook finds most likely" (
   pairs = pairs_of(sketches)
   options = Options { unlinked_chance: each(0.0, 0.3), position_preference: each(0.0, 4.0) }
   model = train(pairs, options)
-  forward_table = textbook.train(pairs, options)
-  backward_table = textbook.train(textbook.swapped(pairs), options)
+  reference = Reference(pairs, options)
   for pair in pairs + [pair_of(source, target)] {
-    choices = model.choices(pair)
-    expect choices.forward.links == textbook.choose(forward_table, pair, options)
-    expect choices.backward.flipped().links
-      == textbook.choose(backward_table, textbook.swapped([pair])[0], options)
+    reference.expect_choices(pair.annotated([]), model.choices(pair))
   }
 }
 

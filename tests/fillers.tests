@@ -4,7 +4,7 @@ import wordalign {
 import ./corpora {
   Annotation, Annotations, Sketches, Word, books, glossary_of, hand, pairs_of, span, written,
 }
-import ./textbook
+import ./textbook_checks { Reference }
 
 fn files() -> List<Pair> {
   [
@@ -192,20 +192,11 @@ test "around fillers and matches, each direction chooses what the textbook does"
 ) {
   pairs = pairs_of(sketches)
   options = Options { unlinked_chance: each(0.0, 0.3), position_preference: each(0.0, 4.0) }
-  model = train(pairs, options, fillers: fillers_of(source, target))
-  forward_table = textbook.train(pairs, options)
-  backward_table = textbook.train(textbook.swapped(pairs), options)
+  fillers = fillers_of(source, target)
+  model = train(pairs, options, fillers: fillers)
+  reference = Reference(pairs, options, fillers)
   for one in pairs.map(pair => pair.annotated([])) + [annotation.annotated()] {
-    choices = model.choices_annotated(one)
-    expect choices.forward.links
-      == textbook.choose(forward_table, one.pair, options, one.matches, fillers_of(source, target))
-    expect choices.backward.flipped().links == textbook.choose(
-      backward_table,
-      textbook.swapped([one.pair])[0],
-      options,
-      textbook.swapped_matches(one.matches),
-      fillers_of(target, source),
-    )
+    reference.expect_choices(one, model.choices_annotated(one))
   }
 }
 

@@ -1,6 +1,6 @@
 import wordalign { Fillers, Options, Pair, train }
 import ./corpora { Sketches, hand, pairs_of }
-import ./textbook
+import ./textbook_checks { Reference }
 
 // The word, and then the numbers from 1 to the count.
 fn numbered(word: Str, count: Size) -> List<Text> {
@@ -88,8 +88,7 @@ test "in long pairs, each direction chooses what the textbook does" (
   // Fillers, matched tokens and unknown ones all count toward a side's length.
   fillers = Fillers { source: ["e", "6"], target: ["e", "6"] }
   model = train(pairs, options, fillers: fillers)
-  forward_table = textbook.train(pairs, options)
-  backward_table = textbook.train(textbook.swapped(pairs), options)
+  reference = Reference(pairs, options, fillers)
   for pair in pairs {
     long = Pair {
       source: padded(pair.source, source_size),
@@ -97,10 +96,6 @@ test "in long pairs, each direction chooses what the textbook does" (
     }
 
     one = long.annotated([hand(7, 8, 7, 8)])
-    choices = model.choices_annotated(one)
-    expect choices.forward.links
-      == textbook.choose(forward_table, long, options, one.matches, fillers)
-    expect choices.backward.flipped().links
-      == textbook.choose(backward_table, textbook.swapped([long])[0], options, one.matches, fillers)
+    reference.expect_choices(one, model.choices_annotated(one))
   }
 }

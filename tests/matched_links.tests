@@ -1,6 +1,6 @@
 import wordalign { Options, Pair, PhraseOptions, Span, train }
 import ./corpora { Annotation, Sketches, books, hand, overlap, pairs_of }
-import ./textbook
+import ./textbook_checks { Reference }
 
 test "a hand match corrects a link, and nothing else is linked to its tokens" {
   corrected = Pair.of_words("the book", "das buch").annotated([hand(0, 1, 1, 2)])
@@ -34,14 +34,7 @@ test "around matches, each direction chooses what the textbook does" (
   options = Options { unlinked_chance: each(0.0, 0.3), position_preference: each(0.0, 4.0) }
   annotated = annotation.annotated()
   choices = train(pairs, options).choices_annotated(annotated)
-  expect choices.forward.links
-    == textbook.choose(textbook.train(pairs, options), annotated.pair, options, annotated.matches)
-  expect choices.backward.flipped().links == textbook.choose(
-    textbook.train(textbook.swapped(pairs), options),
-    textbook.swapped([annotated.pair])[0],
-    options,
-    textbook.swapped_matches(annotated.matches),
-  )
+  Reference(pairs, options).expect_choices(annotated, choices)
 }
 
 fn holds(outer: Span, inner: Span) -> Bool { outer.start <= inner.start and inner.end <= outer.end }

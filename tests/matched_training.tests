@@ -1,6 +1,6 @@
 import wordalign { Link, Model, Options, Pair, train, train_annotated }
 import ./corpora { Annotations, Sketches, Word, glossary_of, hand, is_close, pairs_of }
-import ./textbook
+import ./textbook_checks { Reference, Rounds }
 
 fn numbers(model: Model) -> Text {
   model.lexicon()
@@ -40,36 +40,16 @@ test "with no rounds, matches leave all links equally likely" {
     == train([pair], options).lexicon()
 }
 
-type Rounds = Int where 0 <= it <= 4
-
 test "with matches, both directions train and choose as the textbook does" (
   annotations: Annotations,
   rounds: Rounds,
 ) {
   annotated = annotations.map(one => one.annotated())
-  (pairs, matches) = (annotated.map(one => one.pair), annotated.map(one => one.matches))
   options = Options { rounds, unlinked_chance: each(0.0, 0.3), position_preference: each(0.0, 4.0) }
   model = train_annotated(annotated, options)
-  forward_table = textbook.train_matched(pairs, matches, options)
-  backward_table =
-    textbook.train_matched(textbook.swapped(pairs), matches.map(textbook.swapped_matches), options)
-  for source in Word.all {
-    for target in Word.all {
-      found = model.entry(source.name, target.name)
-      shared = pairs.count(pair => pair.source.has(source.name) and pair.target.has(target.name))
-      expect (found is not none) == (shared > 0)
-      entry = found else continue
-      expect is_close(entry.forward, forward_table[(entry.source, entry.target)])
-      expect is_close(entry.backward, backward_table[(entry.target, entry.source)])
-      discount = F64(shared) / F64(shared + 1)
-      expect is_close(entry.score, (entry.forward * entry.backward).sqrt() * discount)
-    }
-  }
-
-  for one in annotated {
-    expect model.choices_annotated(one).forward.links
-      == textbook.choose(forward_table, one.pair, options, one.matches)
-  }
+  reference = Reference.of_annotated(annotated, options)
+  reference.expect_entries(model)
+  for one in annotated { reference.expect_choices(one, model.choices_annotated(one)) }
 }
 
 test "with matches, extreme options still give probabilities" (annotations: Annotations) {

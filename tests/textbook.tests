@@ -5,14 +5,6 @@ import wordalign { Fillers, Link, Match, Options, Pair }
 // The probability of a target token given a source token, or given none.
 pub type Table = Map<(Text?, Text), F64>
 
-pub fn swapped(pairs: [Pair]) -> List<Pair> {
-  pairs.map(pair => Pair { source: pair.target, target: pair.source })
-}
-
-pub fn swapped_matches(matches: [Match]) -> List<Match> {
-  matches.map(one => Match { ..one, source: one.target, target: one.source })
-}
-
 // Which match a token is in, if any.
 fn source_match(matches: [Match], at: Int) -> Int? {
   matches.find_where(one => one.source.start <= at < one.source.end)
@@ -22,11 +14,7 @@ fn target_match(matches: [Match], at: Int) -> Int? {
   matches.find_where(one => one.target.start <= at < one.target.end)
 }
 
-pub fn train(pairs: [Pair], options: Options) -> Table {
-  train_matched(pairs, pairs.map(_ => List<Match>()), options)
-}
-
-pub fn train_matched(pairs: [Pair], matches: [List<Match>], options: Options) -> Table {
+pub fn train(pairs: [Pair], matches: [List<Match>], options: Options) -> Table {
   target_count = Set.of(pairs.flat_map(pair => pair.target)).size
   var table = Table()
   for pair in pairs {
@@ -112,8 +100,8 @@ pub fn choose(
   table: Table,
   pair: Pair,
   options: Options,
-  matches: [Match] = [],
-  fillers: Fillers = Fillers {},
+  matches: [Match],
+  fillers: Fillers,
 ) -> List<Link> {
   var links = List<Link>()
   for target in 0..pair.target.size {

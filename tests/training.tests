@@ -2,7 +2,7 @@ import wordalign {
   Model, Options, Pair, PhraseOptions, PositionPreference, Probability, UnlinkedChance, train,
 }
 import ./corpora { Sketches, Word, books, is_close, pairs_of }
-import ./textbook
+import ./textbook_checks { Reference, Rounds }
 
 fn forward(model: Model, source: Str, target: Str) -> Text {
   entry = model.entry(source, target) else return "none"
@@ -133,24 +133,11 @@ test "an option that's out of range or not a number is refused" {
   expect PositionPreference.of(each(-1.0, 100.5, 0.0 / 0.0)) is none
 }
 
-type Rounds = Int where 0 <= it <= 4
-
 test "both directions agree with the textbook's way of training" (
   sketches: Sketches,
   rounds: Rounds,
 ) {
   pairs = pairs_of(sketches)
   options = Options { rounds, unlinked_chance: each(0.0, 0.3), position_preference: each(0.0, 4.0) }
-  model = train(pairs, options)
-  forward_table = textbook.train(pairs, options)
-  backward_table = textbook.train(textbook.swapped(pairs), options)
-  for source in Word.all {
-    for target in Word.all {
-      found = model.entry(source.name, target.name)
-      expect (found is not none) == forward_table.has((source.name, target.name))
-      entry = found else continue
-      expect is_close(entry.forward, forward_table[(entry.source, entry.target)])
-      expect is_close(entry.backward, backward_table[(entry.target, entry.source)])
-    }
-  }
+  Reference(pairs, options).expect_entries(train(pairs, options))
 }
