@@ -1,12 +1,10 @@
 import wordalign { Options, Pair, train }
-import ./corpora { Sentence, Sketches, books, pair_of, pairs_of }
+import ./corpora { Sentence, Sketches, books, linked, pair_of, pairs_of }
 import ./textbook_checks { Reference }
 
-fn linked(source: Str, target: Str) -> Text {
-  "{train(books()).align(Pair.of_words(source, target))}"
-}
+fn linked_by_books(source: Str, target: Str) -> Text { linked(train(books()), source, target) }
 
-test linked {
+test linked_by_books {
   "the house", "das haus"                   => "0-0 1-1"
   "a house", "haus ein"                     => "0-1 1-0"
   // Tokens that are new, or were never seen together, stay unlinked.

@@ -1,9 +1,5 @@
-import wordalign { Copies, Model, Options, Pair, train }
-import ./corpora { books, glossary_of, hand, is_close, written }
-
-fn linked(model: Model, source: Str, target: Str) -> Text {
-  "{model.align(Pair.of_words(source, target))}"
-}
+import wordalign { Copies, Options, Pair, train }
+import ./corpora { books, glossary_of, hand, is_close, linked, written }
 
 test "placeholders and numbers are linked to their twins if copies are on" {
   (copies, links) = each(

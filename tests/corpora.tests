@@ -1,6 +1,7 @@
-// Training pairs for tests, written out or generated.
+// Pairs for tests, written out or generated, and shorthands for them and their answers.
 
-import wordalign { AnnotatedPair, Glossary, HandMatch, Match, Pair, Span }
+import random
+import wordalign { AnnotatedPair, Glossary, HandMatch, Match, Model, Pair, Span }
 
 pub fn books() -> List<Pair> {
   [
@@ -32,6 +33,10 @@ pub fn hand(source_start: Int, source_end: Int, target_start: Int, target_end: I
   HandMatch { source: span(source_start, source_end), target: span(target_start, target_end) }
 }
 
+pub fn linked(model: Model, source: Str, target: Str) -> Text {
+  "{model.align(Pair.of_words(source, target))}"
+}
+
 // Writes matches as in "0..1=2..3 hand, 1..3=0..2 glossary".
 pub fn written(matches: [Match]) -> Text {
   matches
@@ -43,8 +48,8 @@ pub fn written(matches: [Match]) -> Text {
 }
 
 pub type Start = Int where 0 <= it < 5
-pub type Length = Int where 1 <= it <= 3
-pub type Marks = List<(Start, Length, Start, Length)> where it.size <= 4
+pub type MarkLength = Int where 1 <= it <= 3
+pub type Marks = List<(Start, MarkLength, Start, MarkLength)> where it.size <= 4
 pub data Annotation { source: Sentence, target: Sentence, marks: Marks }
 pub type Annotations = List<Annotation> where it.size <= 6
 
@@ -73,6 +78,32 @@ fn fitted(start: Int, length: Int, size: Int) -> Span {
 }
 
 pub fn overlap(a: Span, b: Span) -> Bool { a.start < b.end and b.start < a.end }
+
+// The words are "w0", "w1" and so on.
+pub fn drawn_words(edit rng: random.Rng, vocabulary_size: Int, size: Int) -> List<Text> {
+  List.filled_by(size, _ => "w{rng.below(vocabulary_size)}")
+}
+
+const drawn_side_limit = 12
+
+pub fn drawn_pair(edit rng: random.Rng, vocabulary_size: Int) -> Pair {
+  Pair {
+    source: drawn_words(edit rng, vocabulary_size, rng.below(drawn_side_limit)),
+    target: drawn_words(edit rng, vocabulary_size, rng.below(drawn_side_limit)),
+  }
+}
+
+// Draws where a hand match of these lengths starts, and leaves it out if it doesn't fit the pair.
+pub fn with_drawn_match(
+  edit rng: random.Rng,
+  pair: Pair,
+  source_length: Int,
+  target_length: Int,
+) -> AnnotatedPair {
+  (source, target) = (rng.below(drawn_side_limit), rng.below(drawn_side_limit))
+  given = hand(source, source + source_length, target, target + target_length)
+  pair.annotated([given]) catch _ { pair.annotated([]) }
+}
 
 // Reads entries that are written as in "disk = platte, hard disk = feste platte".
 pub fn glossary_of(entries: Str) -> Glossary {

@@ -1,8 +1,7 @@
-import wordalign {
-  Copies, Fillers, Model, Options, Pair, Phrase, PhraseOptions, train, train_annotated,
-}
+import wordalign { Copies, Fillers, Options, Pair, Phrase, PhraseOptions, train, train_annotated }
 import ./corpora {
-  Annotation, Annotations, Sketches, Word, books, glossary_of, hand, pairs_of, span, written,
+  Annotation, Annotations, Sketches, Word, books, glossary_of, hand, linked, pairs_of, span,
+  written,
 }
 import ./textbook_checks { Reference }
 
@@ -13,10 +12,6 @@ fn files() -> List<Pair> {
     Pair.of_words("open", "ouvrir"),
     Pair.of_words("close", "fermer"),
   ]
-}
-
-fn linked(model: Model, source: Str, target: Str) -> Text {
-  "{model.align(Pair.of_words(source, target))}"
 }
 
 test "a mark on a noun isn't carried to its article, if that's a filler" {

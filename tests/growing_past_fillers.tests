@@ -1,6 +1,6 @@
 import random
 import wordalign { Alignment, Fillers, Link, Model, Options, Pair, Span, train }
-import ./corpora { glossary_of, hand, span }
+import ./corpora { drawn_pair, glossary_of, hand, span, with_drawn_match }
 
 fn password() -> Pair { Pair.of_words("password", "mot de passe") }
 
@@ -46,10 +46,6 @@ test "growing from two directions of your own passes over nothing" {
   expect "{grown}" == "0-0"
 }
 
-fn drawn_words(edit rng: random.Rng) -> List<Text> {
-  List.filled_by(rng.below(12), _ => "w{rng.below(8)}")
-}
-
 // The positions that are left once the fillers outside matches have been taken out.
 fn remaining(tokens: [Text], fillers: [Text], matched: [Span]) -> List<Int> {
   List
@@ -66,18 +62,12 @@ fn renumbered(found: Alignment, sources: [Int], targets: [Int]) -> Alignment {
 
 test "a model's links grow as they would with the unmatched fillers taken out" (seed: u32) {
   var rng = random.new(seed)
-  pairs =
-    List.filled_by(20, _ => Pair { source: drawn_words(edit rng), target: drawn_words(edit rng) })
-
+  pairs = List.filled_by(20, _ => drawn_pair(edit rng, vocabulary_size: 8))
   fillers = Fillers { source: each([], ["w0", "w1"]), target: each([], ["w1", "w2", "w3"]) }
   options = Options { position_preference: each(0.0, 4.0) }
   model = train(pairs, options, glossary_of("w0 = w2, w4 w1 = w5"), fillers: fillers)
   for pair in pairs {
-    (source, target) = (rng.below(12), rng.below(12))
-    one = pair.annotated([hand(source, source + 1, target, target + 2)]) catch _ {
-      pair.annotated([])
-    }
-
+    one = with_drawn_match(edit rng, pair, source_length: 1, target_length: 2)
     matches = model.matches_annotated(one)
     sources = remaining(pair.source, fillers.source, matches.map(found => found.source))
     targets = remaining(pair.target, fillers.target, matches.map(found => found.target))

@@ -75,12 +75,12 @@ test "no length of pair loses a likely partner that's chosen at 10 tokens" (
   }
 }
 
-type Length = Int where 8 <= it <= 40
+type SideSize = Int where 8 <= it <= 40
 
 test "in long pairs, each direction chooses what the textbook does" (
   sketches: Sketches,
-  source_size: Length,
-  target_size: Length,
+  source_size: SideSize,
+  target_size: SideSize,
 ) {
   pairs = pairs_of(sketches)
   options = Options { unlinked_chance: each(0.08, 0.3), position_preference: each(0.0, 4.0) }
