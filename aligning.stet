@@ -23,7 +23,7 @@ fn Model.align_with_matches(self, pair: Pair, matches: [Match]) -> Alignment {
   skipped = masked.skipped()
   grown = grow_past(choices.forward, choices.backward, skipped)
   proof @skipping_grows_past_fillers(pair, matches, choices, skipped, grown)
-  proof matching.kept_matches_are_whole(grown, matches)
+  proof matching.exact_links_keep_matches_whole(grown, matches)
   grown
 }
 
@@ -49,8 +49,8 @@ pub spec fn Model.may_align(
   @supports_with_matches(pair, matches, found)
     and @skips_fillers(pair, matches, found)
     and @grows_past_fillers(pair, matches, chosen, found)
-    and keeps(found, matches)
-    and keeps_whole(found, matches)
+    and links_matches_exactly(found, matches)
+    and keeps_matches_whole(found, matches)
     and is_grown_from(found, chosen.forward, chosen.backward, skipped)
     // The forward direction goes first, and with no fillers, nothing is passed over.
     and found == grow_past(chosen.forward, chosen.backward, skipped)

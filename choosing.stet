@@ -25,8 +25,8 @@ fn Model.choices_with_matches(self, pair: Pair, matches: [Match]) -> Choices {
   choices = @choices_in(@masked(pair, matches), matches)
 
   // Taken all at once, the parts of the claim are too much for a quick search.
-  prove keeps(choices.forward, matches)
-  prove keeps(choices.backward, matches)
+  prove links_matches_exactly(choices.forward, matches)
+  prove links_matches_exactly(choices.backward, matches)
   prove @skips_fillers(pair, matches, choices.forward)
   prove @skips_fillers(pair, matches, choices.backward)
   choices
@@ -36,8 +36,8 @@ fn Model.choices_in(self, masked: MaskedPair, matches: [Match]) -> Choices {
   forward = chosen_links(@forward, masked.source.ids, masked.target.ids, @options)
   backward = chosen_links(@backward, masked.target.ids, masked.source.ids, @options).flipped()
   Choices {
-    forward: matching.linked(forward, matches),
-    backward: matching.linked(backward, matches),
+    forward: matching.with_match_links(forward, matches),
+    backward: matching.with_match_links(backward, matches),
   }
 }
 
@@ -74,8 +74,8 @@ fn chosen_links(
 // other token chooses at most one partner, only one that it was seen with, and only if neither is a
 // filler.
 pub spec fn Model.may_choose(self, pair: Pair, matches: [Match], chosen: Choices) -> Bool {
-  keeps(chosen.forward, matches)
-    and keeps(chosen.backward, matches)
+  links_matches_exactly(chosen.forward, matches)
+    and links_matches_exactly(chosen.backward, matches)
     and @supports_with_matches(pair, matches, chosen.forward)
     and @supports_with_matches(pair, matches, chosen.backward)
     and @skips_fillers(pair, matches, chosen.forward)

@@ -24,7 +24,9 @@ import ./learning/probability
 import ./learning/side { Side, TokenId, Vocabulary, id_of }
 import ./learning/training
 import ./links/alignment { Skipped, grow_past, has_source, has_target, is_grown_from }
-import ./links/matching { Matching, extends, is_matched, keeps, keeps_whole }
+import ./links/matching {
+  Matching, extends, is_matched, keeps_matches_whole, links_matches_exactly,
+}
 import ./terms { TermId, Terms }
 
 pub type Options = training_options.Options

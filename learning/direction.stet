@@ -47,8 +47,12 @@ pub fn Direction.chance(self, from: TokenId, to: TokenId) -> Probability? {
 }
 
 // Returns, for each "to" token of a pair, the position of the "from" token that it most likely came
-// from, or none if it's more likely to be unlinked. A token that wasn't seen in training is given
-// as none, and is never linked.
+// from, or none unless that's likelier than being unlinked. Of equally likely tokens, it takes the
+// one at the more similar position, and then the earlier one. In a long pair, being unlinked counts
+// for less against a likely partner, as `unlinked_scale` explains.
+//
+// A token that's given as none keeps its position, but neither chooses nor is chosen. Unknown
+// tokens, matched ones and fillers all come that way.
 pub fn Direction.choose(self, from: [TokenId?], to: [TokenId?], options: Options) -> List<Int?> {
   claim result.size == to.size
   claim every to_at, choice in result {

@@ -197,7 +197,7 @@ fn Match.links(self) -> List<Link> {
 }
 
 // Adds every link between each match's two spans.
-pub fn linked(take others: Alignment, matches: [Match]) -> Alignment {
+pub fn with_match_links(take others: Alignment, matches: [Match]) -> Alignment {
   claim result.source_size == (old others).source_size
     and result.target_size == (old others).target_size
   claim every link: Link {

@@ -49,7 +49,7 @@ pub spec fn joins(link: Link, one: Match) -> Bool {
 }
 
 // It has every link between each match's two spans, and no other link touches a matched token.
-pub spec fn keeps(found: Alignment, matches: [Match]) -> Bool {
+pub spec fn links_matches_exactly(found: Alignment, matches: [Match]) -> Bool {
   (every link: Link {
     if is_matched(link, matches) { found.links.has(link) }
   }) and every one in matches { found.is_closed(one.source, one.target) }
@@ -57,7 +57,7 @@ pub spec fn keeps(found: Alignment, matches: [Match]) -> Bool {
 
 // What a user relies on. Each match is carried to exactly its counterpart, either way, and a phrase
 // pair of any size has all of it or none of it.
-pub spec fn keeps_whole(found: Alignment, matches: [Match]) -> Bool {
+pub spec fn keeps_matches_whole(found: Alignment, matches: [Match]) -> Bool {
   every one in matches {
     found.carry(one.source) == :placed(one.target)
       and found.flipped().carry(one.target) == :placed(one.source)
@@ -78,10 +78,11 @@ spec fn holds(outer: Span, inner: Span) -> Bool {
   outer.start <= inner.start and inner.end <= outer.end
 }
 
-pub proof fn kept_matches_are_whole(found: Alignment, matches: [Match]) {
-  require are_valid(matches, found.source_size, found.target_size), keeps(found, matches)
+pub proof fn exact_links_keep_matches_whole(found: Alignment, matches: [Match]) {
+  require are_valid(matches, found.source_size, found.target_size),
+    links_matches_exactly(found, matches)
 
-  claim keeps_whole(found, matches)
+  claim keeps_matches_whole(found, matches)
 
   prove every one in matches {
     found.carry(one.source) == :placed(one.target)

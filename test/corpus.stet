@@ -9,7 +9,7 @@ pub const options = Options { position_preference: 4.0 }
 pub data Sample { pair: Pair, links: List<Link> }
 
 // The word "s7" translates to "t7", and the common words are far commoner than the rest, as in real
-// text. Some neighbors change places, and fillers that translate nothing are put between them.
+// text. Some neighbors change places, and extra words that translate nothing are put between them.
 fn sample(edit rng: random.Rng, size: Int) -> Sample {
   words = List.filled_by(size, _ => F64(vocabulary_size).pow(rng.float()).floor())
   var order = List.filled_by(size, at => at)
@@ -19,7 +19,7 @@ fn sample(edit rng: random.Rng, size: Int) -> Sample {
 
   var target = List<Text>(), links = List<Link>()
   for source in order {
-    if rng.below(10) == 0 { target.push("filler{rng.below(3)}") }
+    if rng.below(10) == 0 { target.push("extra{rng.below(3)}") }
     links.push(Link { source, target: target.size })
     target.push("t{words[source]}")
   }

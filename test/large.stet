@@ -23,5 +23,5 @@ fn main() {
   expect_share("phrases that are right", faithful, phrases.size, 99)
 }
 
-// The numbers of a phrase's words, in order of size and without the fillers.
+// The numbers of a phrase's words, in order of size and without the extra words.
 fn numbers(tokens: [Text]) -> List<Int> { tokens.filter_map(token => token[1..].to_int()).sorted() }

@@ -1,5 +1,5 @@
-// Checks that long lists of fillers leave the large corpus's fillers unlinked, and that its other
-// links are still right. An argument sets the number of pairs.
+// Checks that the large corpus's extra words stay unlinked if they're in long lists of fillers, and
+// that its other links are still right. An argument sets the number of pairs.
 
 import wordalign { Fillers }
 import ./corpus { expect_share, options, timed, true_links_found }
@@ -9,7 +9,7 @@ fn main() {
   pairs = samples.map(sample => sample.pair)
 
   // Only the first three occur, and only on the target side.
-  listed = List.filled_by(50_000, at => "filler{at}")
+  listed = List.filled_by(50_000, at => "extra{at}")
   fillers = Fillers { source: listed, target: listed }
   model = timed("training with fillers", () => wordalign.train(pairs, options, fillers: fillers))
   alignments = timed("aligning with fillers", () => model.align_all(pairs))
@@ -19,7 +19,7 @@ fn main() {
   var unlinked = 0, total = 0
   for number, pair in pairs {
     for at, token in pair.target {
-      if not token.starts_with("filler") { continue }
+      if not token.starts_with("extra") { continue }
       total += 1
       if alignments[number].links.all(link => link.target != at) { unlinked += 1 }
     }

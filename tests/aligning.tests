@@ -53,7 +53,7 @@ test "a model that was trained on nothing links nothing" {
   expect train([]).align(Pair.of_words("the house", "das haus")).links.is_empty()
 }
 
-test "several words can share one code, and a filler word gets none if fillers are expected" {
+test "several words can share one code, and a higher unlinked chance leaves spare words none" {
   pairs = [
     Pair.of_words("routine blood panel", "B10"),
     Pair.of_words("routine xray", "X20"),
@@ -62,7 +62,7 @@ test "several words can share one code, and a filler word gets none if fillers a
     Pair.of_words("blood panel xray", "X20 B10"),
   ]
 
-  // A third of these words are fillers, which is far more than the default allows for.
+  // A third of these words have no counterpart, which is far more than the default allows for.
   expect train(pairs).align_all(pairs).map(alignment => "{alignment}")
     == ["0-0 1-0 2-0", "0-0 1-0", "", "0-0 1-0", "0-1 1-1 2-0"]
   expect train(pairs, Options { unlinked_chance: 0.4 })

@@ -32,7 +32,7 @@ test "one stray pair scores no more than a half, however often its tokens were s
       Pair.of_words("note", "FEE"),
       List.filled(50, Pair.of_words("note", "")) + List.filled(50, Pair.of_words("", "FEE")),
     ),
-    // One is a filler, beside words that account for their codes.
+    // One usually has no counterpart, beside words that account for their codes.
     (
       Pair.of_words("routine", "Z99"),
       List.filled_by(20, at => Pair.of_words("item{at}", "C{at}"))
