@@ -195,9 +195,10 @@ Two gaps apply throughout:
   if one weren't. No input is known to cause that.
 
 These rules are proved of every model and pair:
-- **The lexicon.** Two tokens have an entry exactly when they shared a training pair, and its score
-  is from 0 to 1. `lexicon` and `translations` list just the entries that reach the minimum score,
-  highest first. Entries with exactly equal scores are sorted by their tokens.
+- **The lexicon.** Two tokens have an entry exactly when they shared a training pair. `lexicon` and
+  `translations` list just the entries that reach the minimum score, highest first. Entries with
+  exactly equal scores are sorted by their tokens. A score is from 0 to 1, given that its two
+  probabilities passed training's check.
 - **Choices.** In each direction, an unmatched token chooses at most one partner. Outside a match,
   two tokens that never shared a training pair are never linked to each other.
 - **The final links** include every link that both directions chose, and none that neither chose.
