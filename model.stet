@@ -72,9 +72,7 @@ fn sides_of(pairs: [Pair]) -> (Side, Side) {
   claim are_sides_of(pairs, result.0, result.1)
 
   var source = Side.new(), target = Side.new()
-  for at, pair in pairs {
-    invariant are_sides_of(pairs[..at], source, target)
-
+  for pair in pairs {
     source.add(pair.source)
     target.add(pair.target)
   }

@@ -59,7 +59,6 @@ fn sequences_across(from: Side, to: Side) -> List<List<[TokenId]>> {
   var across = List.filled(from.vocabulary.size, List<[TokenId]>())
   var last_pair = List.filled(from.vocabulary.size, -1)
   for pair in 0..from.bounds.size {
-    invariant every last in last_pair { last < pair }
     invariant every id, sequences in across {
       every token: TokenId {
         is_in_any(token, sequences)

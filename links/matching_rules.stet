@@ -92,6 +92,8 @@ pub proof fn exact_links_keep_matches_whole(found: Alignment, matches: [Match]) 
 
     // Carrying back is the same, from the other side.
     flipping_keeps_blocks(found, one.source, one.target)
+
+    // The prover can do without this, but it completes the argument.
     carried_exactly(found.flipped(), one.target, one.source)
   }
 
