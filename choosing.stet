@@ -27,6 +27,8 @@ fn Model.choices_with_matches(self, pair: Pair, matches: [Match]) -> Choices {
   // Taken all at once, the parts of the claim are too much for a quick search.
   prove links_matches_exactly(choices.forward, matches)
   prove links_matches_exactly(choices.backward, matches)
+  prove @supports_with_matches(pair, matches, choices.forward)
+  prove @supports_with_matches(pair, matches, choices.backward)
   prove @skips_fillers(pair, matches, choices.forward)
   prove @skips_fillers(pair, matches, choices.backward)
   choices

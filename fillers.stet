@@ -57,6 +57,13 @@ fn masked_side(
         and every span in matched { not alignment.lies_in(at, span) })
   }
 
+  // No other token loses its id.
+  claim every at, id in result.ids {
+    id == id_of(vocabulary, tokens[at])
+      or fillers.has(tokens[at])
+      or any span in matched { alignment.lies_in(at, span) }
+  }
+
   claim every at: Int {
     alignment.is_skipped(at, result.skipped) == is_unmatched_filler(at, tokens, fillers, matched)
   }
@@ -109,15 +116,8 @@ pub spec fn Model.copies_no_filler(self, pair: Pair, matches: [Match]) -> Bool {
   every one in matches { one.origin is not :copy or @fillers.are_outside(pair, one) }
 }
 
-// Neither of the match's spans has a token from either list.
 spec fn FillerSets.are_outside(self, pair: Pair, one: Match) -> Bool {
-  @are_outside_span(pair.source, one.source) and @are_outside_span(pair.target, one.target)
-}
-
-spec fn FillerSets.are_outside_span(self, tokens: [Text], span: Span) -> Bool {
-  every at, token in tokens {
-    not (alignment.lies_in(at, span) and (@source.has(token) or @target.has(token)))
-  }
+  avoids(pair, one, @source) and avoids(pair, one, @target)
 }
 
 // No token is cut off by fillers. If a chosen link has nothing but unmatched fillers between it and

@@ -31,7 +31,9 @@ fn Knowledge.matches(self, pair: Pair, hand: [Match], fillers: FillerSets) -> Li
   claim are_matches_of(pair, result) and extends(result, hand)
   claim if @is_empty() { result == hand }
   claim every one in result {
-    hand.has(one) or one.origin is :glossary or fillers.are_outside(pair, one)
+    hand.has(one)
+      or one.origin is :glossary
+      or (@copy_exceptions is some(exceptions) and may_copy(pair, one, exceptions, fillers))
   }
 
   if @is_empty() { return hand }
@@ -55,7 +57,7 @@ fn match_copies(pair: Pair, exceptions: Set<Text>, fillers: FillerSets, edit fou
   claim found.is_for(pair.source.size, pair.target.size)
     and extends(found.matches, old found.matches)
   claim every one in found.matches {
-    (old found.matches).has(one) or fillers.are_outside(pair, one)
+    (old found.matches).has(one) or may_copy(pair, one, exceptions, fillers)
   }
 
   targets = spans_by_token(pair.target)
@@ -98,4 +100,17 @@ pub spec fn Model.finds_matches(self) -> Bool { not @knowledge.is_empty() }
 pub spec fn are_matches_of(pair: Pair, matches: [Match]) -> Bool {
   matching.are_valid(matches, pair.source.size, pair.target.size)
     and matching.is_in_source_order(matches)
+}
+
+spec fn may_copy(pair: Pair, one: Match, exceptions: Set<Text>, fillers: FillerSets) -> Bool {
+  avoids(pair, one, exceptions) and fillers.are_outside(pair, one)
+}
+
+// Neither of the match's spans has any of the tokens.
+spec fn avoids(pair: Pair, one: Match, tokens: Set<Text>) -> Bool {
+  has_none_of(pair.source, one.source, tokens) and has_none_of(pair.target, one.target, tokens)
+}
+
+spec fn has_none_of(side: [Text], span: Span, tokens: Set<Text>) -> Bool {
+  every at, token in side { not (alignment.lies_in(at, span) and tokens.has(token)) }
 }

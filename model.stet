@@ -45,6 +45,7 @@ fn train_with_hand_matches(
   proved require every at, pair in pairs { are_matches_of(pair, hand[at]) }
 
   claim result.is_trained_on(pairs, glossary, copies, fillers)
+  claim identical(result.knowledge, Knowledge.new(glossary, copies))
 
   // Matches are found as if there were no fillers, so that those don't change what's learned.
   knowledge = Knowledge.new(glossary, copies)
