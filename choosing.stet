@@ -56,6 +56,9 @@ fn chosen_links(
 
   claim every link in result.links { direction.lists_both(from[link.source], to[link.target]) }
 
+  // Inlining this into its caller made aligning about 6% slower.
+  hint.no_inline()
+
   choices = direction.choose(from, to, options)
   var links = List<Link>()
   for target, choice in choices {

@@ -17,6 +17,7 @@ part model
 part phrase_table
 part phrase_tally
 
+import hint
 import parallel
 import ./learning/direction { Direction }
 import ./learning/options as training_options
