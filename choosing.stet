@@ -35,8 +35,10 @@ fn Model.choices_with_matches(self, pair: Pair, matches: [Match]) -> Choices {
 }
 
 fn Model.choices_in(self, masked: MaskedPair, matches: [Match]) -> Choices {
-  forward = chosen_links(@forward, masked.source.ids, masked.target.ids, @options)
-  backward = chosen_links(@backward, masked.target.ids, masked.source.ids, @options).flipped()
+  source = PlacedSide(masked.source.ids, @options)
+  target = PlacedSide(masked.target.ids, @options)
+  forward = chosen_links(@forward, source, target, @options)
+  backward = chosen_links(@backward, target, source, @options).flipped()
   Choices {
     forward: matching.with_match_links(forward, matches),
     backward: matching.with_match_links(backward, matches),
@@ -45,16 +47,18 @@ fn Model.choices_in(self, masked: MaskedPair, matches: [Match]) -> Choices {
 
 fn chosen_links(
   direction: Direction,
-  from: [TokenId?],
-  to: [TokenId?],
+  from: PlacedSide,
+  to: PlacedSide,
   options: Options,
 ) -> Alignment {
-  claim result.source_size == from.size and result.target_size == to.size
+  claim result.source_size == from.ids.size and result.target_size == to.ids.size
   claim every a in result.links {
     every b in result.links { a.target != b.target or a == b }
   }
 
-  claim every link in result.links { direction.lists_both(from[link.source], to[link.target]) }
+  claim every link in result.links {
+    direction.lists_both(from.ids[link.source], to.ids[link.target])
+  }
 
   // Inlining this into its caller made aligning about 6% slower.
   hint.no_inline()
@@ -70,7 +74,9 @@ fn chosen_links(
     if choice is some(source) { links.push(Link { source, target }) }
   }
 
-  Alignment.new(from.size, to.size, links) catch _ { panic("a direction chooses within its pair") }
+  Alignment.new(from.ids.size, to.ids.size, links) catch _ {
+    panic("a direction chooses within its pair")
+  }
 }
 
 // The claims are written in terms of these definitions.

@@ -19,7 +19,7 @@ part phrase_tally
 
 import hint
 import parallel
-import ./learning/direction { Direction }
+import ./learning/direction { Direction, PlacedSide }
 import ./learning/options as training_options
 import ./learning/probability
 import ./learning/side { Side, TokenId, Vocabulary, id_of }

@@ -2,7 +2,7 @@
 // the "from" side, or from none.
 
 import ./options { Options }
-import ./positions
+import ./positions { Place }
 import ./probability { Probability }
 import ./side { TokenId }
 
@@ -46,6 +46,13 @@ pub fn Direction.chance(self, from: TokenId, to: TokenId) -> Probability? {
   row.chances[try row.position(to)]
 }
 
+// One side of a pair, with the places that both directions need.
+pub data PlacedSide { ids: [TokenId?], places: List<Place> }
+
+pub fn PlacedSide.new(ids: [TokenId?], options: Options) -> PlacedSide {
+  PlacedSide { ids, places: positions.places(ids.size, options.position_preference) }
+}
+
 // Returns, for each "to" token of a pair, the position of the "from" token that it most likely came
 // from, or none unless that's likelier than being unlinked. Of equally likely tokens, it takes the
 // one at the more similar position, and then the earlier one. In a long pair, being unlinked counts
@@ -53,29 +60,29 @@ pub fn Direction.chance(self, from: TokenId, to: TokenId) -> Probability? {
 //
 // A token that's given as none keeps its position, but neither chooses nor is chosen. Unknown
 // tokens, matched ones and fillers all come that way.
-pub fn Direction.choose(self, from: [TokenId?], to: [TokenId?], options: Options) -> List<Int?> {
-  claim result.size == to.size
+pub fn Direction.choose(self, from: PlacedSide, to: PlacedSide, options: Options) -> List<Int?> {
+  claim result.size == to.ids.size
   claim every to_at, choice in result {
-    if choice is some(at) { 0 <= at < from.size and @lists_both(from[at], to[to_at]) }
+    if choice is some(at) {
+      0 <= at < from.ids.size and @lists_both(from.ids[at], to.ids[to_at])
+    }
   }
 
-  from_places = positions.places(from.size, options.position_preference)
-  to_places = positions.places(to.size, options.position_preference)
-  List.filled_by(to.size, to_at => {
-    to_id = try to[to_at]
-    prior = to_places[to_at].prior(from_places, options)
+  List.filled_by(to.ids.size, to_at => {
+    to_id = try to.ids[to_at]
+    prior = to.places[to_at].prior(from.places, options)
     var best: Candidate? = none
-    for at, from_id in from {
+    for at, from_id in from.ids {
       invariant if best is some(one) {
-        0 <= one.at < from.size and @lists_both(from[one.at], to_id)
+        0 <= one.at < from.ids.size and @lists_both(from.ids[one.at], to_id)
       }
 
       chance = @chance(from_id else continue, to_id) else continue
       candidate = Candidate {
         at,
         chance,
-        likelihood: prior.linked * to_places[to_at].weight(from_places[at]) * chance,
-        gap: positions.gap(at, from.size, to_at, to.size),
+        likelihood: prior.linked * to.places[to_at].weight(from.places[at]) * chance,
+        gap: positions.gap(at, from.ids.size, to_at, to.ids.size),
       }
 
       if best is some(rival) and not candidate.beats(rival) { continue }
@@ -83,7 +90,7 @@ pub fn Direction.choose(self, from: [TokenId?], to: [TokenId?], options: Options
     }
 
     winner = try best
-    unlinked = prior.unlinked * @unlinked[to_id] * unlinked_scale(winner.chance, from.size)
+    unlinked = prior.unlinked * @unlinked[to_id] * unlinked_scale(winner.chance, from.ids.size)
     if is_likelier(winner.likelihood, unlinked) { winner.at } else { none }
   })
 }
