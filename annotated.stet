@@ -78,5 +78,8 @@ pub fn Model.phrase_table_annotated(
 
   claim is_table_of(result, all, min_count)
 
-  table_of(pairs.map(one => one.pair), @align_all_annotated(pairs), min_count, options)
+  plain = pairs.map(one => one.pair)
+  alignments = @align_all_annotated(pairs)
+  prove extractions(plain, alignments, options) == all
+  table_of(plain, alignments, min_count, options)
 }
