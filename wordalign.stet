@@ -17,7 +17,6 @@ part model
 part phrase_table
 part phrase_tally
 
-import hint
 import parallel
 import ./learning/direction { Direction, PlacedSide }
 import ./learning/options as training_options
